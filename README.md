@@ -1,0 +1,3 @@
+# smear
+Recovers tightly packed bits from a magnetic strip, where each bit's signal bleeds into its
+neighbors. SPEC.md describes it.
