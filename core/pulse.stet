@@ -1,0 +1,94 @@
+// Learns the pulse from the preamble, and scales samples to the range that the detector works in.
+
+import arrays
+import ./layout { block_bits, memory, preamble_bits, preamble_frames }
+
+pub const tap_count = memory + 1
+
+// The preamble's first few samples depend on bits before the strip, so they aren't used.
+const training_size = preamble_bits - memory
+
+// After scaling, the pulse swings between half of this and all of it to either side of zero.
+pub const max_level = 256
+
+// Scaled samples are clipped here, well beyond any level, so that one spike can't outweigh a block.
+pub const max_sample = 2 * max_level
+
+pub type Tap = i16 where -max_level <= it <= max_level
+pub type Sample = i16 where -max_sample <= it <= max_sample
+
+// A block's worth of samples, as they came from the head.
+pub type Frame = [i16; block_bits]
+
+// What was learned, in the units of the caller's samples. A one adds `taps[k]` to the sample k
+// places later, and a zero subtracts it. `noise` is the root mean square of what that leaves
+// unexplained.
+pub data Pulse { taps: [F64; tap_count], offset: F64, noise: F64 }
+
+// Sums over the preamble's samples so far. Divided by `training_size`, `total` is the offset and
+// `correlations` are the taps that fit with the least squared error.
+pub type Training {
+  frames: Size = 0,
+  total: Int = 0,
+  squares: Int = 0,
+  correlations: [Int; tap_count] = [0; tap_count],
+}
+
+pub fn Training.is_complete(self) -> Bool { @frames == preamble_frames }
+
+pub fn Training.add(edit self, frame: Frame) {
+  require not @is_complete()
+
+  for i, sample in frame {
+    at = @frames * block_bits + i
+    if at < memory { continue }
+
+    value = Int(sample)
+    @total += value
+    @squares += value * value
+    for k in 0..tap_count {
+      @correlations[k] += if layout.preamble[at - k] { value } else { -value }
+    }
+  }
+
+  @frames += 1
+}
+
+// The powers of the signal and the noise, each multiplied by the square of `training_size`.
+fn Training.signal(self) -> Int { @correlations.sum(sum => sum * sum) }
+fn Training.noise(self) -> Int { training_size * @squares - @total * @total - @signal() }
+
+// A blank, misplaced or foreign strip would still fit some pulse, and then be read as nonsense.
+pub fn Training.found_preamble(self) -> Bool { @signal() > @noise() }
+
+pub fn Training.pulse(self) -> Pulse {
+  Pulse {
+    taps: arrays.map(@correlations, sum => F64(sum) / F64(training_size)),
+    offset: F64(@total) / F64(training_size),
+    noise: F64(@noise()).sqrt() / F64(training_size),
+  }
+}
+
+// The pulse in the detector's units, and how to bring samples into them.
+pub type Scale { pub readonly taps: [Tap; tap_count], total: Int, shift: Int }
+
+pub fn Training.scale(self) -> Scale {
+  // Rounding can add a half to each tap, which this leaves room for.
+  swing = @correlations.sum(sum => sum.abs())
+  var shift = 0
+  while swing >> shift >= max_level - tap_count / 2 { shift += 1 }
+
+  half = (1 << shift) >> 1
+  Scale { taps: arrays.map(@correlations, sum => i16((sum + half) >> shift)), total: @total, shift }
+}
+
+pub simd fn Scale.apply(self, frame: Frame) -> [Sample; block_bits] {
+  bias = i32(((1 << @shift) >> 1) - @total)
+  var scaled: [Sample; block_bits] = [0; block_bits]
+  for i in 0..block_bits {
+    scaled[i] =
+      i16(((i32(frame[i]) * training_size + bias) >> @shift).clamp(-max_sample, max_sample))
+  }
+
+  scaled
+}

@@ -1,0 +1,64 @@
+import arrays
+import ../simulation { Channel }
+
+fn frame_of(samples: [i16]) -> Frame {
+  var frame: Frame = [0; block_bits]
+  frame.copy_from(samples)
+  frame
+}
+
+fn train(samples: [i16]) -> Training {
+  var training = Training {}
+  for chunk in samples.chunks(block_bits) { training.add(frame_of(chunk)) }
+  training
+}
+
+type SmallTap = Int where -4000 <= it <= 4000
+
+test "a clean preamble gives the exact pulse" (whole: [SmallTap; tap_count], offset: SmallTap) {
+  taps = arrays.map(whole, tap => F64(tap))
+  training = train(Channel { taps: copy taps[..], offset: F64(offset) }.read(layout.preamble))
+  expect training.pulse() == Pulse { taps, offset: F64(offset), noise: 0.0 }
+  expect training.found_preamble() == whole.any(tap => tap != 0)
+}
+
+test "a noisy preamble gives nearly the pulse, and measures the noise" {
+  channel = Channel.lorentzian(2.5, 10.0)
+  pulse = train(channel.read(layout.preamble, each(0..10))).pulse()
+  for k, tap in channel.taps { expect (pulse.taps[k] - tap).abs() < channel.noise / 4.0 }
+  expect 0.85 < pulse.noise / channel.noise < 1.15
+}
+
+test "no preamble is found in a blank strip, in noise, or at the wrong place" {
+  late = List.filled(20, false) + layout.preamble[..preamble_bits - 20]
+  samples = each(
+    List.filled(preamble_bits, i16(700)),
+    Channel { taps: [], noise: 500.0 }.read(layout.preamble),
+    Channel.lorentzian(2.5, 30.0).read(late),
+  )
+
+  expect not train(samples).found_preamble()
+}
+
+test "scaled samples match the scaled taps, at any gain and offset" {
+  gain = each(1.0, -3.0, 100.0, 2500.0)
+  taps = [1.0, 3.0, 2.0, -2.0, -3.0, -1.0].map(tap => tap * gain)
+  samples = Channel { taps, offset: each(0.0, -2000.0) }.read(layout.preamble)
+  scale = train(samples).scale()
+  expect max_level / 2 - tap_count <= scale.taps.sum(tap => Int(tap).abs()) <= max_level
+
+  for at, sample in scale.apply(frame_of(samples[..block_bits])) {
+    var level = 0
+    for k, tap in scale.taps {
+      level += if at >= k and layout.preamble[at - k] { tap } else { -tap }
+    }
+
+    expect (sample - level).abs() <= 3
+  }
+}
+
+test "a spike is clipped" {
+  scale = train(Channel { taps: [1.0] }.read(layout.preamble)).scale()
+  expect scale.apply([32_767; block_bits]) == [max_sample; block_bits]
+  expect scale.apply([-32_768; block_bits]) == [-max_sample; block_bits]
+}
