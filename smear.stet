@@ -4,9 +4,98 @@ pub module
 
 must only panic explicitly
 
+import ./core/detector { Detector }
+import ./core/layout
+import ./core/pulse { Frame, Training }
 import ./core/writer
 
+pub type Output = detector.Output
+pub type Pulse = pulse.Pulse
 pub type Writer = writer.Writer
+
+// A strip starts with this many bits, and a reader has to be given their samples first.
+pub const preamble_bits = layout.preamble_bits
+
+// Each block holds eight bytes and a parity bit.
+pub const block_bits = layout.block_bits
+
+// A block comes out this many samples after the sample of its parity bit.
+pub const delay = block_bits
+
+pub type Problem = no_preamble | cut_short
+
+Problem is Shown {
+  fn text(self) -> Text {
+    match self {
+      :no_preamble => "the samples don't start with a preamble that's louder than the noise"
+      :cut_short => "the samples don't end where a strip does"
+    }
+  }
+}
+
+type Stage = training(Training) | reading(Detector) | refused
+
+// Reads one strip, a piece at a time. It's made of fixed arrays, and holds nothing on the heap.
+pub type Reader { frame: Frame, filled: Size, stage: Stage } where filled < block_bits
+
+pub fn Reader.new() -> Reader {
+  Reader { frame: [0; block_bits], filled: 0, stage: :training(Training.new()) }
+}
+
+// Takes the strip's next samples, and adds the blocks that are now due to `output`. If the preamble
+// isn't there, the call with its last sample fails, and so does every call after that.
+pub fn Reader.push(edit self, samples: [i16], edit output: Output) fails Problem {
+  var at: Size = 0
+  while at < samples.size {
+    decreases samples.size - at
+
+    count = min(block_bits - @filled, samples.size - at)
+    @frame[@filled..@filled + count].copy_from(samples[at..at + count])
+    at += count
+    if @filled + count < block_bits {
+      @filled += count
+    } else {
+      @filled = 0
+      @stage.add(@frame, edit output)
+    }
+  }
+
+  if @stage is :refused { fail :no_preamble }
+}
+
+fn Stage.add(edit self, frame: Frame, edit output: Output) {
+  if edit self is :reading(detector) {
+    detector.add(frame, edit output)
+  } else if edit self is :training(training) {
+    training.add(frame)
+    if training.is_complete() {
+      self = if training.found_preamble() { :reading(Detector.new(training)) } else { :refused }
+    }
+  }
+}
+
+// Checks that the samples stopped at the end of a block. There's nothing to flush, since the
+// postamble has already pushed the last block out.
+pub fn Reader.finish(self) fails Problem {
+  match @stage {
+    :training(_) => fail :cut_short
+    :reading(detector) => if detector.frames == 0 or @filled > 0 { fail :cut_short }
+    :refused => fail :no_preamble
+  }
+}
+
+// Returns what was learned from the preamble, once it has been read.
+pub fn Reader.pulse(self) -> Pulse? {
+  if @stage is :reading(detector) { detector.pulse } else { none }
+}
+
+// Reads the samples of a whole strip.
+pub fn decode(samples: [i16]) -> Output fails Problem {
+  var reader = Reader.new(), output = Output {}
+  reader.push(samples, edit output)
+  reader.finish()
+  output
+}
 
 // Returns the bits of a whole strip. The bytes are padded with zeros to a multiple of eight.
 pub fn encode(bytes: [u8]) -> List<Bool> {

@@ -1,3 +1,6 @@
+import random
+import ./simulation { Channel }
+
 test "a strip has a preamble, a block for every eight bytes and a postamble" (bytes: List<u8>) {
   bits = encode(bytes)
   expect bits.size == 325 + 65 * bytes.size.ceil_div(8) + 65
@@ -13,3 +16,77 @@ test "a writer gives the same strip in pieces" (pieces: List<List<u8>>) {
 }
 
 expect encode("nine byte") == encode("nine byte\0\0\0\0\0\0\0")
+
+fn random_bytes(count: Size, seed: Int) -> List<u8> {
+  var rng = random.new(seed)
+  rng.bytes(count)
+}
+
+type SmallTap = Int where -4000 <= it <= 4000
+
+test "a clean strip reads back, whatever the pulse" (
+  bytes: List<u8>,
+  taps: [SmallTap; 6],
+  offset: SmallTap,
+) {
+  samples = Channel { taps: taps.map(tap => F64(tap)), offset: F64(offset) }.read(encode(bytes))
+  if taps.all(tap => tap == 0) {
+    expect decode(samples) fails :no_preamble
+  } else {
+    expect decode(samples).bytes == bytes + List.filled(bytes.size.round_up(8) - bytes.size, u8(0))
+  }
+}
+
+test "long runs of one byte read back through heads that can't tell such runs apart" {
+  bytes = List.filled(800, each(u8(0), 0xff, 0x55))
+  channel =
+    each(Channel.lorentzian(2.5, 16.0), Channel { taps: [900.0, 1800.0, 900.0], noise: 300.0 })
+  expect decode(channel.read(encode(bytes))).bytes == bytes
+}
+
+test "each block comes out exactly one delay after its last sample" {
+  bytes = random_bytes(40, 1)
+  var reader = Reader.new(), output = Output {}
+  for at, sample in Channel.lorentzian(2.5, 20.0).read(encode(bytes)) {
+    reader.push([sample], edit output)
+    expect output.bytes == bytes[..8 * (max(at + 1 - 325 - delay, 0) / 65)]
+    expect (reader.pulse() is none) == (at + 1 < 325)
+  }
+}
+
+test "splitting the samples never changes the output" (sizes: List<u8>, seed: Int) {
+  samples = Channel.lorentzian(2.5, 7.0).read(encode(random_bytes(80, seed)), seed)
+  var reader = Reader.new(), output = Output {}, at = 0
+  for size in sizes {
+    end = min(at + size, samples.size)
+    reader.push(samples[at..end], edit output)
+    at = end
+  }
+
+  reader.push(samples[at..], edit output)
+  reader.finish()
+  expect output == decode(samples)
+}
+
+test "a strip with no preamble is refused from its last sample on" {
+  var reader = Reader.new(), output = Output {}
+  reader.push(List.filled(324, i16(5)), edit output)
+  expect reader.push([5], edit output) fails :no_preamble
+
+  good = Channel.lorentzian(2.5, 20.0).read(encode("too late"))
+  expect reader.push(good, edit output) fails :no_preamble
+  expect reader.finish() fails :no_preamble
+  expect output == Output {} and reader.pulse() is none
+}
+
+test "a strip that's cut short is reported" {
+  samples = Channel.lorentzian(2.5, 20.0).read(encode("12345678"))
+  expect decode(samples[..each(0, 65, 324, 325, 326, 391, 454)]) fails :cut_short
+}
+
+test "any samples can follow a preamble" (samples: List<i16>) {
+  var reader = Reader.new(), output = Output {}
+  reader.push(Channel.gaussian(1.0, 20.0).read(layout.preamble), edit output)
+  for _ in 0..65 { reader.push(samples, edit output) }
+  expect output.bytes.size == 8 * max(samples.size - 1, 0)
+}

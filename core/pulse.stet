@@ -34,6 +34,8 @@ pub type Training {
   correlations: [Int; tap_count] = [0; tap_count],
 }
 
+pub fn Training.new() -> Training { Training {} }
+
 pub fn Training.is_complete(self) -> Bool { @frames == preamble_frames }
 
 pub fn Training.add(edit self, frame: Frame) {
