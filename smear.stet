@@ -4,12 +4,14 @@ pub module
 
 must only panic explicitly
 
+import ./core/costs
 import ./core/detector { Detector }
 import ./core/layout
 import ./core/pulse { Frame, Training }
 import ./core/writer
 
 pub type Output = detector.Output
+pub type Patch = detector.Patch
 pub type Pulse = pulse.Pulse
 pub type Writer = writer.Writer
 
@@ -21,6 +23,10 @@ pub const block_bits = layout.block_bits
 
 // A block comes out this many samples after the sample of its parity bit.
 pub const delay = block_bits
+
+// The error patterns that are scored. Each has a bit set for each bit that it flips, earliest
+// lowest.
+pub const patterns: [u8; 9] = costs.patterns
 
 pub type Problem = no_preamble | cut_short
 

@@ -1,30 +1,57 @@
 // Reads the frames that follow the preamble. Each one lets out the block before it.
 
-import ./layout
-import ./pulse { Frame, Pulse, Scale, Training }
-import ./trellis { Trellis }
+import ./costs { Window, window_size }
+import ./layout { Block, block_bits, memory }
+import ./pulse { Frame, Pulse, Sample, Scale, Tap, Training, tap_count }
+import ./repair
+import ./trellis { State, Trellis }
+
+// A block whose parity failed, and what was flipped in it: its bit `start + i`, for each bit i
+// that's set in `pattern`. Blocks count from 0, and a block's bit 64 is its parity bit.
+pub data Patch { block: Int, start: Int, pattern: u8 }
 
 // What a reader has given out. Readers only add to it, so take from it or clear it at any time.
-pub data Output { bytes: List<u8> = [] }
+pub data Output { bytes: List<u8> = [], patches: List<Patch> = [] }
 
 pub type Detector {
   pub readonly pulse: Pulse,
+  pub readonly frames: Size = 0,
   scale: Scale,
   trellis: Trellis,
-  pub readonly frames: Size,
+
+  // The samples of the block that's waiting to come out, and the five bits before it.
+  held: [Sample; block_bits] = [0; block_bits],
+  before: State = 0,
 }
 
 pub fn Detector.new(training: Training) -> Detector {
   scale = training.scale()
-  Detector { pulse: training.pulse(), scale, trellis: Trellis.new(scale.taps), frames: 0 }
+  Detector { pulse: training.pulse(), scale, trellis: Trellis.new(scale.taps) }
 }
 
 pub fn Detector.add(edit self, frame: Frame, edit output: Output) {
-  @trellis.advance(@scale.apply(frame))
+  samples = @scale.apply(frame)
+  @trellis.advance(samples)
   if @frames > 0 {
-    (block, _) = @trellis.trace_back()
-    output.bytes.put_le64(layout.scramble(block.payload, @frames - 1))
+    (block, after) = @trellis.trace_back()
+    var window = Window { samples: [0; window_size], before: @before, block, after }
+    window.samples[..block_bits].copy_from(@held)
+    window.samples[block_bits..].copy_from(samples[..memory])
+    @before = release(window, @scale.taps, @frames - 1, edit output).last_bits()
   }
 
+  @held = samples
   @frames += 1
+}
+
+// Gives out a block, patched if it needs to be, and returns it as it went out.
+fn release(window: Window, taps: [Tap; tap_count], number: Size, edit output: Output) -> Block {
+  var block = window.block
+  if repair.choose_patch(block, costs.score(taps, window)) is some(flip) {
+    block = flip.apply(block)
+    output.patches.push(Patch { block: number, start: flip.start, pattern: flip.pattern() })
+  }
+
+  output.bytes.put_le64(layout.scramble(block.payload, number))
+  block
 }

@@ -63,3 +63,19 @@ fn de_bruijn(order: Int, feedback: u64) -> List<Bool> {
 
 // A reader gives out a block once it has seen the next, so the last one needs something after it.
 pub const postamble = Block { payload: 0x6b8b_4567_327b_23c6, parity: false }
+
+// Flips bit `start + i` of the block for each bit i that's set in the pattern.
+pub fn Block.flipped(self, pattern: u8, start: Int) -> Block {
+  require 0 <= start < block_bits, start + pattern.bit_width() <= block_bits
+
+  if start == payload_bits { return Block { ..self, parity: @parity != (pattern == 1) } }
+  Block {
+    payload: @payload ^ (u64(pattern) <<% start),
+    parity: @parity != (start + pattern.bit_width() == block_bits),
+  }
+}
+
+// The five bits whose pulses reach into the next block, with the earliest lowest.
+pub fn Block.last_bits(self) -> u8 {
+  u8(@payload >> (block_bits - memory)) | (u8(@parity) << (memory - 1))
+}

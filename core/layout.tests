@@ -30,3 +30,10 @@ test scramble {
   0, 0 => 0xe220_a839_7b1d_cdaf
   0, 1 => 0x6e78_9e6a_a1b9_65f4
 }
+
+test "a flip can reach the parity bit" {
+  blank = Block { payload: 0, parity: false }
+  expect blank.flipped(0b1, 64) == Block { payload: 0, parity: true }
+  expect blank.flipped(0b1_1011, 60).last_bits() == 0b1_1011
+  expect blank.flipped(0b111, 61) == Block { payload: 0b111 << 61, parity: false }
+}

@@ -63,3 +63,15 @@ pub fn any_window(seed: Int) -> ([Tap; 6], Window) {
 
   (taps, window)
 }
+
+pub fn has_even_block(bits: [Bool]) -> Bool { bits[5..70].count(bit => bit) % 2 == 0 }
+
+// Every way to flip one of the patterns inside the block that leaves its parity even.
+pub fn even_readings(bits: [Bool], patterns: [u8]) -> List<List<Bool>> {
+  var readings = List<List<Bool>>()
+  for pattern in patterns {
+    for start in 0..=65 - pattern.bit_width() { readings.push(flipped(copy bits, pattern, start)) }
+  }
+
+  readings.filter(reading => has_even_block(reading))
+}
