@@ -108,6 +108,7 @@ test "a misread bit is patched, wherever it is in a block" {
   output = decode(misleading(bytes, [65 + start]))
   expect output.bytes == bytes
   expect output.patches == [Patch { block: 1, start, pattern: 0b1 }]
+  expect output.doubtful == if start < 64 { [64 + start] } else { [] }
 }
 
 test "three misread bits are patched together, in the first block and the last" {
@@ -140,4 +141,21 @@ test "patching mends most of a noisy strip's mistakes" {
   output = decode(Channel.lorentzian(2.0, 10.5).read(encode(bytes)))
   expect output.patches.size > 40
   expect wrong_positions(bytes, output.bytes).size < output.patches.size / 2
+}
+
+test "a clean strip has no doubts or patches" {
+  channel = each(Channel.lorentzian(2.5, 30.0), Channel.gaussian(1.0, 30.0))
+  bytes = random_bytes(800, 6)
+  expect decode(channel.read(encode(bytes))) == Output { bytes }
+}
+
+test "most wrong bits are doubtful, and few right ones are" {
+  bytes = random_bytes(16_000, 7)
+  channel = each(Channel.lorentzian(2.5, 9.5), Channel.gaussian(1.0, 13.5))
+  output = decode(channel.read(encode(bytes)))
+  wrong = wrong_positions(bytes, output.bytes)
+  expect wrong.size > 50
+  expect wrong.count(at => output.doubtful.has(at)) > wrong.size * 2 / 3
+  expect output.doubtful.size < 8 * bytes.size / 25
+  expect output.doubtful.is_sorted()
 }

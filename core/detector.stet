@@ -1,7 +1,8 @@
 // Reads the frames that follow the preamble. Each one lets out the block before it.
 
+import masks
 import ./costs { Window, window_size }
-import ./layout { Block, block_bits, memory }
+import ./layout { Block, block_bits, memory, payload_bits }
 import ./pulse { Frame, Pulse, Sample, Scale, Tap, Training, tap_count }
 import ./repair
 import ./trellis { State, Trellis }
@@ -11,7 +12,13 @@ import ./trellis { State, Trellis }
 pub data Patch { block: Int, start: Int, pattern: u8 }
 
 // What a reader has given out. Readers only add to it, so take from it or clear it at any time.
-pub data Output { bytes: List<u8> = [], patches: List<Patch> = [] }
+pub data Output {
+  bytes: List<u8> = [],
+
+  // The bits that may be wrong, in order. Position p is bit p % 8 of the strip's byte p / 8.
+  doubtful: List<Int> = [],
+  patches: List<Patch> = [],
+}
 
 pub type Detector {
   pub readonly pulse: Pulse,
@@ -46,8 +53,18 @@ pub fn Detector.add(edit self, frame: Frame, edit output: Output) {
 
 // Gives out a block, patched if it needs to be, and returns it as it went out.
 fn release(window: Window, taps: [Tap; tap_count], number: Size, edit output: Output) -> Block {
+  scored = costs.score(taps, window)
+  patch = repair.choose_patch(window.block, scored)
+  var doubtful = repair.doubtful_bits(window.block, scored, patch)
+  while doubtful != 0 {
+    decreases doubtful
+
+    output.doubtful.push(number * payload_bits + masks.first_set_bit(doubtful))
+    doubtful = masks.clear_first_set_bit(doubtful)
+  }
+
   var block = window.block
-  if repair.choose_patch(block, costs.score(taps, window)) is some(flip) {
+  if patch is some(flip) {
     block = flip.apply(block)
     output.patches.push(Patch { block: number, start: flip.start, pattern: flip.pattern() })
   }

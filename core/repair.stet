@@ -1,7 +1,7 @@
 // Decides what to do about a block, given what each error pattern would cost.
 
 import ./costs { Costs, last_start, pattern_count, patterns, suits }
-import ./layout { Block }
+import ./layout { Block, payload_bits }
 
 // One of the listed patterns, at a place in a block.
 pub data Flip { index: Int, start: Int }
@@ -28,4 +28,33 @@ pub fn choose_patch(block: Block, costs: Costs) -> Flip? {
   }
 
   best
+}
+
+// A reading is a close rival if its squared error is at most an eighth more than the winner's. The
+// winner's error is about 70 times the noise's variance, so that means odds of under about 80 to 1.
+// The margin comes from the block itself, and so it widens where the strip is damaged.
+const margin_divisor = 8
+
+// Returns a mask of the payload's doubtful bits: those that the patch flips, and those that a close
+// rival with even parity would flip.
+pub simd fn doubtful_bits(block: Block, costs: Costs, patch: Flip?) -> u64 {
+  paid = if patch is some(flip) { flip.cost(costs) } else { 0 }
+  limit = paid + (costs.error + paid) / margin_divisor
+
+  var doubtful: u64 = 0
+  for index, pattern in patterns {
+    if not suits(pattern, block) { continue }
+
+    var starts: u64 = 0
+    for start in 0..payload_bits {
+      starts |= if costs.rows[index][start] <= limit { u64(1) << start } else { 0 }
+    }
+
+    starts &= u64.max_value() >> max(payload_bits - 1 - last_start(pattern), 0)
+    for i in 0..pattern.bit_width() {
+      if (pattern >> i) & 1 == 1 { doubtful |= starts <<% i }
+    }
+  }
+
+  doubtful
 }

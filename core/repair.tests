@@ -12,3 +12,26 @@ test "a patch has the least squared error of the listed patterns that restore pa
   expect plain.bits_of(Window { ..window, block: flip.apply(window.block) })
     == fixes.min_by(fix => plain.squared_error(taps, window.samples, fix))
 }
+
+test "a bit is doubtful if the winner or a close rival flips it" (seed: Int) {
+  (taps, window) = plain.any_window(seed)
+  bits = plain.bits_of(window)
+  readings = plain.even_readings(bits, patterns)
+  errors = readings.map(reading => plain.squared_error(taps, window.samples, reading))
+  winner = if plain.has_even_block(bits) {
+    plain.squared_error(taps, window.samples, bits)
+  } else {
+    errors.min() else panic("one bit always restores parity")
+  }
+
+  var expected: u64 = 0
+  for i, reading in readings {
+    if 8 * errors[i] > 9 * winner { continue }
+    for at in 0..64 {
+      if reading[5 + at] != bits[5 + at] { expected |= u64(1) << at }
+    }
+  }
+
+  scored = costs.score(taps, window)
+  expect doubtful_bits(window.block, scored, choose_patch(window.block, scored)) == expected
+}
