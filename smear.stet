@@ -41,8 +41,14 @@ Problem is Shown {
 
 type Stage = training(Training) | reading(Detector) | refused
 
+// Training ends as soon as it has the whole preamble.
+spec fn Stage.is_sound(self) -> Bool {
+  not (self is :training(training) and training.is_complete())
+}
+
 // Reads one strip, a piece at a time. It's made of fixed arrays, and holds nothing on the heap.
 pub type Reader { frame: Frame, filled: Size, stage: Stage } where filled < block_bits
+  claim @stage.is_sound()
 
 pub fn Reader.new() -> Reader {
   Reader { frame: [0; block_bits], filled: 0, stage: :training(Training.new()) }
@@ -70,6 +76,9 @@ pub fn Reader.push(edit self, samples: [i16], edit output: Output) fails Problem
 }
 
 fn Stage.add(edit self, frame: Frame, edit output: Output) {
+  proved require @is_sound()
+  claim @is_sound()
+
   if edit self is :reading(detector) {
     detector.add(frame, edit output)
   } else if edit self is :training(training) {

@@ -6,7 +6,7 @@
 // 8 * a[i] * a[i + d] * sum of h[k] * h[k + d]. So every start is scored at once, in vector lanes.
 
 import ./layout { Block, block_bits, memory, payload_bits }
-import ./pulse { Sample, Tap, tap_count }
+import ./pulse { Sample, Tap, max_level, max_sample, tap_count }
 import ./trellis { State }
 
 // The bits that each pattern flips, earliest lowest. These were the commonest mistakes of up to
@@ -34,15 +34,24 @@ pub data Window { samples: [Sample; window_size], before: State, block: Block, a
 
 // `rows[p][start]` is the cost of pattern p at that start, if it suits the block and lies inside
 // it. `error` is the squared error with nothing flipped.
-pub data Costs { error: i32, rows: [[i32; block_bits]; pattern_count] }
+pub data Costs { error: Cost, rows: [[Cost; block_bits]; pattern_count] }
+
+pub type Cost = i32 where -(1 << 29) <= it <= 1 << 29
+
+// Bounds on the parts of a cost, which keep all of the arithmetic inside 32 bits.
+const max_residual = max_sample + tap_count * max_level
+type Sign = i32 where -1 <= it <= 1
+type Residual = i32 where -max_residual <= it <= max_residual
+type Overlap = i32 where -(1 << 19) <= it <= 1 << 19
+type Term = i32 where -(1 << 24) <= it <= 1 << 24
+
+// The window's bits, with the block's first at index `memory`.
+type Signs = [Sign; memory + window_size]
 
 pub simd fn score(taps: [Tap; tap_count], window: Window) -> Costs {
-  var signs = [i32(0); memory + window_size]
-  for i in 0..memory { signs[i] = sign((window.before >> i) & 1 == 1) }
-  for i in 0..block_bits { signs[memory + i] = sign(window.block.bit(i)) }
-  for i in 0..memory { signs[window_size + i] = sign((window.after >> i) & 1 == 1) }
+  signs = signs_of(window)
 
-  var residuals = [i32(0); window_size], error: i32 = 0
+  var residuals: [Residual; window_size] = [0; window_size], error: i32 = 0
   for n in 0..window_size {
     var residual = i32(window.samples[n])
     for k in 0..tap_count { residual -= i32(taps[k]) * signs[memory + n - k] }
@@ -50,40 +59,61 @@ pub simd fn score(taps: [Tap; tap_count], window: Window) -> Costs {
     error += residual * residual
   }
 
-  var overlaps = [i32(0); max_width]
-  for d in 0..max_width {
-    for k in 0..tap_count - d { overlaps[d] += i32(taps[k]) * i32(taps[k + d]) }
-  }
-
-  var singles = [i32(0); window_size]
+  // `terms[0][i]` is the cost of flipping bit i alone, and `terms[d][i]` is what's added if bit
+  // i + d is flipped too.
+  var terms: [[Term; window_size]; max_width] = [[0; window_size]; max_width]
+  energy = overlap(taps, 0)
   for i in 0..block_bits {
     var matched: i32 = 0
     for k in 0..tap_count { matched += i32(taps[k]) * residuals[i + k] }
-    singles[i] = 4 * (overlaps[0] + signs[memory + i] * matched)
+    terms[0][i] = 4 * (energy + signs[memory + i] * matched)
   }
 
-  var rows = [[i32(0); block_bits]; pattern_count]
-  for p, pattern in patterns {
-    if not suits(pattern, window.block) { continue }
-    for start in 0..block_bits {
-      var cost: i32 = 0
-      for i in 0..max_width {
-        if (pattern >> i) & 1 == 0 { continue }
-        cost += singles[start + i]
-        for j in 0..i {
-          if (pattern >> j) & 1 == 1 {
-            cost += 8 * overlaps[i - j] * signs[memory + start + i] * signs[memory + start + j]
-          }
-        }
-      }
-
-      rows[p][start] = cost
+  for d in 1..max_width {
+    shared = 8 * overlap(taps, d)
+    for i in 0..payload_bits {
+      terms[d][i] = if signs[memory + i] == signs[memory + i + d] { shared } else { -shared }
     }
+  }
+
+  var rows: [[Cost; block_bits]; pattern_count] = [[0; block_bits]; pattern_count]
+  for p in 0..pattern_count {
+    if not suits(patterns[p], window.block) { continue }
+    for start in 0..block_bits { rows[p][start] = add_up(terms, patterns[p], start) }
   }
 
   Costs { error, rows }
 }
 
-inline fn sign(bit: Bool) -> i32 {
+inline fn add_up(terms: [[Term; window_size]; max_width], pattern: u8, start: Int) -> Cost {
+  var cost: i32 = 0
+  for i in 0..max_width {
+    for j in 0..max_width {
+      if i <= j and (pattern >> i) & (pattern >> j) & 1 == 1 { cost += terms[j - i][start + i] }
+    }
+  }
+
+  cost
+}
+
+inline fn overlap(taps: [Tap; tap_count], distance: Int) -> Overlap {
+  var total: i32 = 0
+  for k in 0..tap_count - distance { total += i32(taps[k]) * i32(taps[k + distance]) }
+  total
+}
+
+inline fn signs_of(window: Window) -> Signs {
+  var signs: Signs = [0; memory + window_size]
+  for i in 0..memory { signs[i] = sign((window.before >> i) & 1 == 1) }
+  for i in 0..payload_bits {
+    signs[memory + i] = sign(window.block.payload & (u64(1) << i) != 0)
+  }
+
+  signs[memory + payload_bits] = sign(window.block.parity)
+  for i in 0..memory { signs[window_size + i] = sign((window.after >> i) & 1 == 1) }
+  signs
+}
+
+inline fn sign(bit: Bool) -> Sign {
   if bit { 1 } else { -1 }
 }

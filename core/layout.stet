@@ -50,6 +50,9 @@ fn make_preamble() -> [Bool; preamble_bits] {
 // Runs a maximal shift register from zero back to zero. Flipping the feedback when all but the
 // oldest bit are zero splices that state into its cycle.
 fn de_bruijn(order: Int, feedback: u64) -> List<Bool> {
+  require 1 <= order <= 8
+  claim result.size == 1 << order
+
   newer = (u64(1) << (order - 1)) - 1
   var bits = List<Bool>(), register: u64 = 0
   for _ in 0..1 << order {

@@ -15,6 +15,7 @@ pub const max_level = 256
 pub const max_sample = 2 * max_level
 
 pub type Tap = i16 where -max_level <= it <= max_level
+pub type Taps = [Tap; tap_count] where it.sum(tap => Int(tap).abs()) <= max_level
 pub type Sample = i16 where -max_sample <= it <= max_sample
 
 // A block's worth of samples, as they came from the head.
@@ -29,9 +30,20 @@ pub data Pulse { taps: [F64; tap_count], offset: F64, noise: F64 }
 // `correlations` are the taps that fit with the least squared error.
 pub type Training {
   frames: Size = 0,
-  total: Int = 0,
+  total: Sum = 0,
   squares: Int = 0,
-  correlations: [Int; tap_count] = [0; tap_count],
+  correlations: [Sum; tap_count] = [0; tap_count],
+}
+  claim @frames <= preamble_frames
+  claim sums_fit(@total, @squares, @correlations, @frames * block_bits)
+
+const max_raw = 1 << 15
+type Sum = i32 where -preamble_bits * max_raw <= it <= preamble_bits * max_raw
+
+spec fn sums_fit(total: Int, squares: Int, correlations: [Sum; tap_count], count: Int) -> Bool {
+  total.abs() <= count * max_raw
+    and 0 <= squares <= count * max_raw * max_raw
+    and every sum in correlations { sum.abs() <= count * max_raw }
 }
 
 pub fn Training.new() -> Training { Training {} }
@@ -42,10 +54,12 @@ pub fn Training.add(edit self, frame: Frame) {
   require not @is_complete()
 
   for i, sample in frame {
+    invariant sums_fit(@total, @squares, @correlations, @frames * block_bits + i)
+
     at = @frames * block_bits + i
     if at < memory { continue }
 
-    value = Int(sample)
+    value = i32(sample)
     @total += value
     @squares += value * value
     for k in 0..tap_count {
@@ -57,8 +71,8 @@ pub fn Training.add(edit self, frame: Frame) {
 }
 
 // The powers of the signal and the noise, each multiplied by the square of `training_size`.
-fn Training.signal(self) -> Int { @correlations.sum(sum => sum * sum) }
-fn Training.noise(self) -> Int { training_size * @squares - @total * @total - @signal() }
+fn Training.signal(self) -> Int { @correlations.sum(sum => Int(sum) * sum) }
+fn Training.noise(self) -> Int { training_size * @squares - Int(@total) * @total - @signal() }
 
 // A blank, misplaced or foreign strip would still fit some pulse, and then be read as nonsense.
 pub fn Training.found_preamble(self) -> Bool { @signal() > @noise() }
@@ -72,20 +86,31 @@ pub fn Training.pulse(self) -> Pulse {
 }
 
 // The pulse in the detector's units, and how to bring samples into them.
-pub type Scale { pub readonly taps: [Tap; tap_count], total: Int, shift: Int }
+pub type Scale { pub readonly taps: Taps, total: Sum, shift: Shift }
 
+const max_shift = 18
+type Shift = Int where 0 <= it <= max_shift
+
+// Divides by the smallest power of two that makes the pulse fit.
 pub fn Training.scale(self) -> Scale {
-  // Rounding can add a half to each tap, which this leaves room for.
-  swing = @correlations.sum(sum => sum.abs())
-  var shift = 0
-  while swing >> shift >= max_level - tap_count / 2 { shift += 1 }
+  for shift in 0..max_shift + 1 {
+    if fitted(@correlations, shift) is some(taps) { return Scale { taps, total: @total, shift } }
+  }
 
-  half = (1 << shift) >> 1
-  Scale { taps: arrays.map(@correlations, sum => i16((sum + half) >> shift)), total: @total, shift }
+  panic("the largest shift fits any pulse")
 }
 
+fn fitted(correlations: [Sum; tap_count], shift: Shift) -> Taps? {
+  var taps: [Tap; tap_count] = [0; tap_count]
+  for k, sum in correlations { taps[k] = try Tap.of((sum + half(shift)) >> shift) }
+  Taps.of(taps)
+}
+
+// Adding this before a shift makes it round to the nearest.
+inline fn half(shift: Shift) -> i32 { (i32(1) << shift) >> 1 }
+
 pub simd fn Scale.apply(self, frame: Frame) -> [Sample; block_bits] {
-  bias = i32(((1 << @shift) >> 1) - @total)
+  bias = half(@shift) - @total
   var scaled: [Sample; block_bits] = [0; block_bits]
   for i in 0..block_bits {
     scaled[i] =

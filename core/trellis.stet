@@ -6,8 +6,9 @@
 // score's low five bits hold the state that its path was in when the hop began. So taking the
 // smaller of two scores also records the decision, and tracing back goes five bits at a time.
 
+import arrays
 import ./layout { Block, block_bits, memory }
-import ./pulse { Sample, Tap, max_level, max_sample, tap_count }
+import ./pulse { Sample, Taps, max_level, max_sample }
 
 const states = 1 << memory
 const hops_per_frame = block_bits / memory
@@ -23,11 +24,12 @@ type Level = i32 where -spacing * max_level <= it <= spacing * max_level
 type SpacedSample = i32 where -spacing * max_sample <= it <= spacing * max_sample
 
 const max_error = spacing * (max_level + max_sample)
-const max_hop_cost = memory * max_error * max_error
+const max_cost = max_error * max_error
 
 // Any state is one hop from the best, so no score is further behind than this.
-const max_lag = max_hop_cost + states
+const max_lag = memory * max_cost + 2 * states
 
+type Slot = Int where 0 <= it < memory
 type Scores = [u32; states]
 
 // For each state at the end of a hop, the state that its best path was in at the start.
@@ -44,9 +46,11 @@ pub type Trellis {
   earlier: [Origins; hops_per_frame],
   latest: [Origins; hops_per_frame],
 }
+  // However many frames have gone by, the scores are as small as they were at the start.
+  claim every score in @scores { score <= max_lag }
 
 // Starts after the preamble, which ends in five zeros.
-pub fn Trellis.new(taps: [Tap; tap_count]) -> Trellis {
+pub fn Trellis.new(taps: Taps) -> Trellis {
   var levels = [Levels { same: [0; states], changed: [0; states] }; memory]
   for slot in 0..memory {
     for state in 0..states {
@@ -68,37 +72,103 @@ pub fn Trellis.new(taps: [Tap; tap_count]) -> Trellis {
   Trellis { levels, scores, best: 0, earlier: unused, latest: unused }
 }
 
-fn sign_at(state: Int, slot: Int) -> Int {
+fn sign_at(state: Int, slot: Slot) -> Int {
   if (state >> slot) & 1 == 1 { 1 } else { -1 }
 }
 
 // Extends every path over one more frame.
 pub simd fn Trellis.advance(edit self, samples: [Sample; block_bits]) {
+  claim never panics
+
   var spaced: [SpacedSample; block_bits] = [0; block_bits]
   for i in 0..block_bits { spaced[i] = spacing * i32(samples[i]) }
 
   @earlier = @latest
   var scores = copy @scores
   for index in 0..hops_per_frame {
-    for state in 0..states { scores[state] = labeled(scores[state], state) }
+    invariant every s in 0..states { scores[s] <= (index + 1) * max_lag }
+    invariant index == 0 or are_close(scores, memory)
+
+    scores = labeled(scores)
     for slot in 0..memory {
+      invariant every s in 0..states {
+        scores[s] <= (index + 1) * max_lag + states + slot * max_cost
+      }
+
+      invariant are_close(scores, slot)
+
+      spec before = scores
       scores = step(scores, slot, spaced[index * memory + slot], @levels[slot])
+      proof steps_stay_close(before, scores, slot)
     }
 
     for state in 0..states { @latest[index][state] = u8(scores[state] % states) }
   }
 
-  // Only differences matter, so the best score goes back to zero and none can grow without limit.
-  for state in 0..states { scores[state] = labeled(scores[state], state) }
-  var lowest = u32.max_value()
-  for state in 0..states { lowest = min(lowest, scores[state]) }
-  for state in 0..states { @scores[state] = scores[state] - labeled(lowest, 0) }
+  // Only differences matter, so the best score goes back to zero.
+  ranked = labeled(scores)
+  var lowest = ranked[0]
+  for state in 0..states { lowest = min(lowest, ranked[state]) }
+  @scores = arrays.map(ranked, score => score - (lowest - lowest % states))
   @best = u8(lowest % states)
 }
 
-inline fn labeled(score: u32, state: Int) -> u32 { (score & ~u32(states - 1)) | u32(state) }
+// After some steps of a hop, states that only differ in the slots that were replaced can be reached
+// from the same places, so their scores differ by no more than those steps can cost.
+spec fn are_close(scores: Scores, steps: Int) -> Bool {
+  require 0 <= steps <= memory
 
-inline fn step(scores: Scores, slot: Int, sample: SpacedSample, levels: Levels) -> Scores {
+  every a in 0..states {
+    every b in 0..states {
+      if a >> steps == b >> steps { scores[a] <= scores[b] + steps * max_cost }
+    }
+  }
+}
+
+// Each new score is the lower of its two old ones, plus no more than one step can cost.
+spec fn is_step(before: Scores, after: Scores, slot: Slot) -> Bool {
+  every s in 0..states {
+    0 <= after[s] - min(before[s], before[s ^ (1 << slot)]) <= max_cost
+  }
+}
+
+proof fn steps_stay_close(before: Scores, after: Scores, slot: Slot) {
+  require are_close(before, slot), is_step(before, after, slot)
+  claim are_close(after, slot + 1)
+
+  prove every a in 0..states {
+    every b in 0..states {
+      if a >> (slot + 1) == b >> (slot + 1) { after[a] <= after[b] + (slot + 1) * max_cost }
+    }
+  } by {
+    partners_pair_up(a, b, slot)
+  }
+}
+
+proof fn partners_pair_up(a: Int, b: Int, slot: Slot) {
+  require 0 <= a < states, 0 <= b < states
+  claim if a >> (slot + 1) == b >> (slot + 1) {
+    (a >> slot == b >> slot and (a ^ (1 << slot)) >> slot == (b ^ (1 << slot)) >> slot)
+      or ((a ^ (1 << slot)) >> slot == b >> slot and a >> slot == (b ^ (1 << slot)) >> slot)
+  } by bits
+}
+
+// Puts each state's own number in the low bits of its score.
+inline fn labeled(scores: Scores) -> Scores {
+  claim every s in 0..states { result[s] == scores[s] - scores[s] % states + s }
+
+  var next: Scores = [0; states]
+  for state in 0..states {
+    next[state] = (scores[state] & ~u32(states - 1)) | u32(state)
+  }
+
+  next
+}
+
+inline fn step(scores: Scores, slot: Slot, sample: SpacedSample, levels: Levels) -> Scores {
+  proved require every s in 0..states { scores[s] <= u32.max_value() - max_cost }
+  claim is_step(scores, result, slot)
+
   var partners: Scores = [0; states], next: Scores = [0; states]
   for state in 0..states { partners[state] = scores[state ^ (1 << slot)] }
   for state in 0..states {
@@ -112,6 +182,8 @@ inline fn step(scores: Scores, slot: Int, sample: SpacedSample, levels: Levels) 
 }
 
 inline fn cost(sample: SpacedSample, level: Level) -> u32 {
+  claim result <= max_cost
+
   u32((sample - level) * (sample - level))
 }
 

@@ -1,4 +1,5 @@
 import random
+import ./pulse { Tap, tap_count }
 
 // The textbook algorithm, a bit at a time, with scores that are never reduced. A state's lowest bit
 // is the newest. It only follows paths that start with `prefix`, and returns their least error.
@@ -35,7 +36,7 @@ fn random_frame(edit rng: random.Rng, limit: Int) -> [Sample; block_bits] {
 }
 
 test "the traced bits start a path with the least error" (small: [SmallTap; tap_count], seed: Int) {
-  taps: [Tap; tap_count] = [small[0], small[1], small[2], small[3], small[4], small[5]]
+  taps: Taps = [small[0], small[1], small[2], small[3], small[4], small[5]]
   var rng = random.new(seed), trellis = Trellis.new(taps), samples = List<Sample>()
   limit = [0, 3, 100, max_sample][rng.below(4)]
   for _ in 0..2 {
@@ -50,8 +51,7 @@ test "the traced bits start a path with the least error" (small: [SmallTap; tap_
 }
 
 test "scores stay small under the worst samples" {
-  taps: [Tap; tap_count] =
-    each([256, 0, 0, 0, 0, 0], [0, 0, 0, 0, 0, -256], [43, 43, 43, 43, 42, 42])
+  taps: Taps = each([256, 0, 0, 0, 0, 0], [0, 0, 0, 0, 0, -256], [43, 43, 43, 43, 42, 42])
   var trellis = Trellis.new(taps)
   for frame in 0..200 {
     trellis.advance([if frame % 50 < 25 { max_sample } else { -max_sample }; block_bits])
