@@ -1,0 +1,75 @@
+// Times the reader on simulated strips, and counts its mistakes.
+
+import random
+import smear { Output, Reader }
+import ../simulation { Channel }
+
+const strip_bytes = 4_000_000
+const chunk_size = 4096
+
+// Reads the strip as a streaming caller would, and returns millions of samples a second.
+fn speed(samples: [i16]) -> F64 {
+  var best = 0.0
+  for _ in 0..5 {
+    start = Clock.monotonic()
+    var reader = Reader.new(), output = Output {}
+    for chunk in samples.chunks(chunk_size) {
+      reader.push(chunk, edit output)
+      output.bytes.clear()
+      output.doubtful.clear()
+      output.patches.clear()
+    }
+
+    reader.finish()
+    best = max(best, F64(samples.size) / (Clock.monotonic() - start).float_seconds() / 1e6)
+  }
+
+  best
+}
+
+fn wrong_bits(sent: [u8], got: [u8]) -> Int {
+  var wrong = 0
+  for at, byte in sent { wrong += (byte ^ got[at]).count_ones() }
+  wrong
+}
+
+// Undoes the patches, to show what the Viterbi algorithm found by itself.
+fn unpatched(output: Output) -> List<u8> {
+  var bytes = copy output.bytes
+  for patch in output.patches {
+    for at in patch.start..min(patch.start + patch.pattern.bit_width(), 64) {
+      bytes[8 * patch.block + at / 8] ^= ((patch.pattern >> (at - patch.start)) & 1) << (at % 8)
+    }
+  }
+
+  bytes
+}
+
+fn print_row(name: Str, cells: [Text]) {
+  Console.print(name.pad_end(24) + cells.map(cell => cell.pad_start(11)).join(""))
+}
+
+fn main() {
+  var rng = random.new(1)
+  bytes = rng.bytes(strip_bytes)
+  bits = smear.encode(bytes)
+  Console.print("{(8 * strip_bytes).with_commas()} bits on each strip")
+  print_row("", ["unpatched", "patched", "unflagged", "doubtful", "Msample/s"])
+
+  for (name, channel) in [
+    ("Lorentzian 2.5, 20 dB", Channel.lorentzian(2.5, 20.0)),
+    ("Lorentzian 2.5, 12 dB", Channel.lorentzian(2.5, 12.0)),
+    ("Lorentzian 2.5, 10 dB", Channel.lorentzian(2.5, 10.0)),
+    ("Lorentzian 2.5, 5 dB", Channel.lorentzian(2.5, 5.0)),
+    ("Lorentzian 3.2, 13 dB", Channel.lorentzian(3.2, 13.0)),
+    ("Gaussian 1.0, 15 dB", Channel.gaussian(1.0, 15.0)),
+  ] {
+    samples = channel.read(bits)
+    output = smear.decode(samples)
+    wrong = wrong_bits(bytes, output.bytes)
+    flagged =
+      output.doubtful.count(at => ((bytes[at / 8] ^ output.bytes[at / 8]) >> (at % 8)) & 1 == 1)
+    counts = [wrong_bits(bytes, unpatched(output)), wrong, wrong - flagged, output.doubtful.size]
+    print_row(name, counts.map(count => count.with_commas()) + [speed(samples).to_fixed(0)])
+  }
+}
