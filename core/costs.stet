@@ -45,23 +45,29 @@ type Residual = i32 where -max_residual <= it <= max_residual
 type Overlap = i32 where -(1 << 19) <= it <= 1 << 19
 type Term = i32 where -(1 << 24) <= it <= 1 << 24
 
+// The most items in a vector, and the window's size rounded up to whole vectors.
+const lanes = 16
+const padded_size = payload_bits + lanes
+
 // The window's bits, with the block's first at index `memory`.
 type Signs = [Sign; memory + window_size]
 
 pub simd fn score(taps: [Tap; tap_count], window: Window) -> Costs {
   signs = signs_of(window)
 
-  var residuals: [Residual; window_size] = [0; window_size], error: i32 = 0
-  for n in 0..window_size {
-    var residual = i32(window.samples[n])
-    for k in 0..tap_count { residual -= i32(taps[k]) * signs[memory + n - k] }
-    residuals[n] = residual
-    error += residual * residual
+  // The second loop overlaps the first, so that both are whole vectors.
+  var residuals: [Residual; padded_size] = [0; padded_size]
+  for n in 0..payload_bits { residuals[n] = residual(taps, window.samples[n], signs, n) }
+  for n in window_size - lanes..window_size {
+    residuals[n] = residual(taps, window.samples[n], signs, n)
   }
+
+  var error: i32 = 0
+  for n in 0..padded_size { error += residuals[n] * residuals[n] }
 
   // `terms[0][i]` is the cost of flipping bit i alone, and `terms[d][i]` is what's added if bit
   // i + d is flipped too.
-  var terms: [[Term; window_size]; max_width] = [[0; window_size]; max_width]
+  var terms: [[Term; padded_size]; max_width] = [[0; padded_size]; max_width]
   energy = overlap(taps, 0)
   for i in 0..block_bits {
     var matched: i32 = 0
@@ -85,7 +91,13 @@ pub simd fn score(taps: [Tap; tap_count], window: Window) -> Costs {
   Costs { error, rows }
 }
 
-inline fn add_up(terms: [[Term; window_size]; max_width], pattern: u8, start: Int) -> Cost {
+inline fn residual(taps: [Tap; tap_count], sample: Sample, signs: Signs, n: Int) -> Residual {
+  var left = i32(sample)
+  for k in 0..tap_count { left -= i32(taps[k]) * signs[memory + n - k] }
+  left
+}
+
+inline fn add_up(terms: [[Term; padded_size]; max_width], pattern: u8, start: Int) -> Cost {
   var cost: i32 = 0
   for i in 0..max_width {
     for j in 0..max_width {

@@ -50,6 +50,7 @@ pub simd fn doubtful_bits(block: Block, costs: Costs, patch: Flip?) -> u64 {
       starts |= if costs.rows[index][start] <= limit { u64(1) << start } else { 0 }
     }
 
+    if starts == 0 { continue }
     starts &= u64.max_value() >> max(payload_bits - 1 - last_start(pattern), 0)
     for i in 0..pattern.bit_width() {
       if (pattern >> i) & 1 == 1 { doubtful |= starts <<% i }

@@ -173,18 +173,22 @@ inline fn step(scores: Scores, slot: Slot, sample: SpacedSample, levels: Levels)
   for state in 0..states { partners[state] = scores[state ^ (1 << slot)] }
   for state in 0..states {
     next[state] = min(
-      scores[state] + cost(sample, levels.same[state]),
-      partners[state] + cost(sample, levels.changed[state]),
+      extended(scores[state], sample, levels.same[state]),
+      extended(partners[state], sample, levels.changed[state]),
     )
   }
 
   next
 }
 
-inline fn cost(sample: SpacedSample, level: Level) -> u32 {
-  claim result <= max_cost
+// Adds one sample's squared error to a score. The first claim shows that the sum never wraps. A
+// plain `+` would be proved too, but would keep its test at run time, in the hottest loop.
+inline fn extended(score: u32, sample: SpacedSample, level: Level) -> u32 {
+  proved require score <= u32.max_value() - max_cost
+  claim result == score + (sample - level) * (sample - level)
+  claim score <= result <= score + max_cost
 
-  u32((sample - level) * (sample - level))
+  score +% u32((sample - level) * (sample - level))
 }
 
 // Returns what the best path holds in the frame before the latest, and the five bits after that.
