@@ -53,6 +53,21 @@ pub fn Detector.add(edit self, frame: Frame, edit output: Output) {
 
 // Gives out a block, patched if it needs to be, and returns it as it went out.
 fn release(window: Window, taps: [Tap; tap_count], number: Size, edit output: Output) -> Block {
+  claim output.bytes == old output.bytes + layout.scramble(result.payload, number).le_bytes()
+  claim if window.block.passes() {
+    result == window.block and output.patches == old output.patches
+  }
+
+  claim if repair.choose_patch(window.block, costs.score(taps, window)) is some(flip) {
+    result == flip.apply(window.block)
+      and output.patches
+        == old output.patches
+          + [Patch { block: number, start: flip.start, pattern: flip.pattern() }]
+  }
+
+  // Whatever the patch was, no block goes out with bad parity.
+  claim result.passes()
+
   scored = costs.score(taps, window)
   patch = repair.choose_patch(window.block, scored)
   var doubtful = repair.doubtful_bits(window.block, scored, patch)

@@ -70,12 +70,22 @@ pub const postamble = Block { payload: 0x6b8b_4567_327b_23c6, parity: false }
 // Flips bit `start + i` of the block for each bit i that's set in the pattern.
 pub fn Block.flipped(self, pattern: u8, start: Int) -> Block {
   require 0 <= start < block_bits, start + pattern.bit_width() <= block_bits
+  claim every at in 0..block_bits {
+    (result.bit(at) != @bit(at)) == (0 <= at - start < 8 and (pattern >> (at - start)) & 1 == 1)
+  }
+
+  claim (result.passes() == @passes()) == (pattern.count_ones() % 2 == 0)
 
   if start == payload_bits { return Block { ..self, parity: @parity != (pattern == 1) } }
-  Block {
-    payload: @payload ^ (u64(pattern) <<% start),
-    parity: @parity != (start + pattern.bit_width() == block_bits),
-  }
+  mask = u64(pattern) <<% start
+  reaches_parity = start + pattern.bit_width() == block_bits
+  prove mask.count_ones() + Int(reaches_parity) == pattern.count_ones() by bits
+  proof parities_add(@payload, mask)
+  Block { payload: @payload ^ mask, parity: @parity != reaches_parity }
+}
+
+proof fn parities_add(a: u64, b: u64) {
+  claim (a ^ b).count_ones() % 2 == (a.count_ones() + b.count_ones()) % 2 by bits
 }
 
 // The five bits whose pulses reach into the next block, with the earliest lowest.

@@ -14,12 +14,26 @@ pub fn Flip.apply(self, block: Block) -> Block { block.flipped(@pattern(), @star
 // Returns the patch for a block whose parity fails. A tie goes to the pattern that's listed first,
 // and then to the earliest start.
 pub fn choose_patch(block: Block, costs: Costs) -> Flip? {
+  claim (result is none) == block.passes()
+  claim if result is some(flip) { flip.apply(block).passes() }
+  claim if result is some(flip) {
+    every other: Flip {
+      if other.apply(block).passes() { flip.cost(costs) <= other.cost(costs) }
+    }
+  }
+
   if block.passes() { return none }
 
   var best = Flip { index: 0, start: 0 }, lowest = costs.rows[0][0]
   for index, pattern in patterns {
+    invariant suits(best.pattern(), block) and lowest == best.cost(costs)
+    invariant none_cheaper(block, costs, lowest, index, 0)
+
     if not suits(pattern, block) { continue }
     for start in 0..last_start(pattern) + 1 {
+      invariant suits(best.pattern(), block) and lowest == best.cost(costs)
+      invariant none_cheaper(block, costs, lowest, index, start)
+
       if costs.rows[index][start] < lowest {
         best = Flip { index, start }
         lowest = costs.rows[index][start]
@@ -28,6 +42,14 @@ pub fn choose_patch(block: Block, costs: Costs) -> Flip? {
   }
 
   best
+}
+
+// No flip that the search has passed, and that suits the block, costs less than `lowest`.
+spec fn none_cheaper(block: Block, costs: Costs, lowest: Int, index: Int, start: Int) -> Bool {
+  every flip: Flip {
+    is_passed = flip.index < index or (flip.index == index and flip.start < start)
+    if is_passed and suits(flip.pattern(), block) { lowest <= flip.cost(costs) }
+  }
 }
 
 // A reading is a close rival if its squared error is at most an eighth more than the winner's. The
