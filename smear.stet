@@ -4,6 +4,8 @@ pub module
 
 must only panic explicitly
 
+part proofs/splitting
+
 import ./core/costs
 import ./core/detector { Detector }
 import ./core/layout
@@ -42,9 +44,7 @@ Problem is Shown {
 type Stage = training(Training) | reading(Detector) | refused
 
 // Training ends as soon as it has the whole preamble.
-spec fn Stage.is_sound(self) -> Bool {
-  not (self is :training(training) and training.is_complete())
-}
+fn Stage.is_sound(self) -> Bool { not (self is :training(training) and training.is_complete()) }
 
 // Reads one strip, a piece at a time. It's made of fixed arrays, and holds nothing on the heap.
 pub type Reader { frame: Frame, filled: Size, stage: Stage } where filled < block_bits
@@ -57,8 +57,13 @@ pub fn Reader.new() -> Reader {
 // Takes the strip's next samples, and adds the blocks that are now due to `output`. If the preamble
 // isn't there, the call with its last sample fails, and so does every call after that.
 pub fn Reader.push(edit self, samples: [i16], edit output: Output) fails Problem {
+  claim identical(some(@progress(output, [])), settled((old self).progress(old output, samples)))
+  claim fails == (@stage is :refused)
+
+  spec goal = settled(@progress(output, samples))
   var at: Size = 0
   while at < samples.size {
+    invariant identical(settled(@progress(output, samples[at..])), goal)
     decreases samples.size - at
 
     count = min(block_bits - @filled, samples.size - at)

@@ -159,3 +159,8 @@ test "most wrong bits are doubtful, and few right ones are" {
   expect output.doubtful.size < 8 * bytes.size / 25
   expect output.doubtful.is_sorted()
 }
+
+// Only a type that owns no memory and borrows none can be passed here.
+fn has_fixed_size<T: Plain>(_value: T) -> Bool { true }
+
+expect has_fixed_size(Reader.new())
