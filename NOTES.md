@@ -1,14 +1,36 @@
 # Notes
 
 ## Open questions about the spec
-- The spec gives no layout for the strip, so this package defines one, and has a writer for it.
-- The spec doesn't say what makes a position doubtful.
+- **What's the strip's layout?** The spec gives none, so this package defines one (README.md), and has
+  a writer for it. The strip doesn't record its length. So the last block's padding reads back as
+  zeros, and a strip that's cut exactly between two blocks looks whole, but lacks its last block.
+- **What makes a position doubtful?** Here it's a bit that the patch flips, or that a listed pattern
+  with good parity would flip for at most an eighth more squared error. A mistake that no listed
+  pattern describes, such as a dropout that looks like a run of equal bits, may not be flagged.
+- **May a pattern cross from one block to the next?** Here it may not, since that could change a
+  block whose parity passes. A mistake that does cross is often patched in the wrong place.
+- **Should the strip have a run-length code?** The spec only allows for a parity bit, so the bytes are
+  just scrambled. Data that copies the scrambler's key for hundreds of bits is written as one long
+  run. With noise, a head that only sees changes can then read much of that run inverted.
+- **Should the reader search for the preamble, or follow drift?** Here it does neither. The samples
+  have to start at the preamble, one for each bit, and the pulse is learned once.
 
 ## Rules that must always hold
-1. A clean strip reads back as the bytes that were written, whatever those bytes are.
+1. A clean strip reads back as the bytes that were written.
 2. The bits that the detector picks are the ones that best explain the samples it has seen.
 3. Path scores never overflow, however long the strip runs and whatever its samples are.
 4. A block whose parity passes is never patched.
 5. A patch is always the cheapest listed pattern that restores parity.
 6. Splitting the samples among calls never changes the output.
 7. Every block comes out after the same delay, and the reader's memory never grows.
+
+## Other rules
+- A preamble is refused unless the pulse that fits it explains more than half of its samples' variance.
+  The reader then gives out nothing, and every later `push` or `finish` fails.
+- Errors and costs are measured on scaled samples. The scale is a power of two that brings the pulse's
+  largest swing to at most 256, and samples are rounded and clipped at 512 either side of the offset.
+- A pattern's cost is what it adds to the squared error of the 70 samples that the block's bits reach.
+  The block before it counts as it went out, with its patch.
+- If patches tie, the pattern that's listed first wins, and then the earliest start.
+- A parity bit has no position, so a patch of that bit alone shows only in `patches`.
+- The reader doesn't recognize the postamble. Samples that follow it are read as more blocks.

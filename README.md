@@ -1,3 +1,89 @@
 # smear
-Recovers tightly packed bits from a magnetic strip, where each bit's signal bleeds into its
-neighbors. SPEC.md describes it.
+Recovers tightly packed bits from a magnetic strip, where each bit's signal bleeds into the samples
+of its neighbors. A reader learns the pulse from a preamble, finds the likeliest bits by the Viterbi
+algorithm, and patches a block whose parity fails with the most plausible short error pattern. Bytes
+and doubtful positions stream out with a fixed delay, in fixed memory.
+
+## Using it
+Add the package with `stet add DIR local/smear`, where DIR is this folder.
+
+```stet
+import local/smear { Output, Reader }
+import local/smear/simulation { Channel }
+
+fn main() {
+  // Write a strip, and pass it under a simulated head with 14 dB of signal to noise.
+  bits = smear.encode("Smeared, but not forgotten here.")
+  samples = Channel.lorentzian(2.5, 14.0).read(bits)
+
+  // The output only grows, so on a long strip, use it and clear it after each push.
+  var reader = Reader.new(), output = Output {}
+  for piece in samples.chunks(100) { reader.push(piece, edit output) }
+  reader.finish()
+
+  Console.print(output.bytes.utf8_lossy())
+  for bit in output.doubtful { Console.print("byte {bit / 8} may be wrong") }
+}
+```
+
+| Call | What it does |
+|-|-|
+| `encode(bytes)` | Returns a strip's bits. It pads the bytes with zeros to a multiple of 8, and they read back that way. |
+| `Writer.start`, `write`, `finish` | The same, a piece at a time |
+| `decode(samples)` | Reads a whole strip, and returns its `Output` |
+| `reader.push(samples, edit output)` | Takes any number of `i16` samples, and adds the blocks that are due to `output`. It fails with `:no_preamble` if the strip doesn't start with one. |
+| `reader.finish()` | Fails with `:cut_short` unless the samples stopped at the end of a block |
+| `reader.pulse()` | Returns the taps, offset and noise that were learned |
+
+An `Output` has `bytes`, `doubtful` and `patches`. Doubtful position `p` is bit `p % 8` of the strip's
+byte `p / 8`. It's a bit that was patched, or that a listed pattern almost as plausible would flip,
+which makes it a good erasure hint for an outer code.
+
+Give the reader one sample for each bit, starting with the first that the preamble reaches. Any gain,
+offset and polarity will do. The pulse can span six samples, and whatever lies beyond counts as noise.
+
+demo/main.stet shows a learned pulse and a patch. Build it with `stet build demo/main.stet -o tmp/demo`.
+
+## The strip
+| Part | Bits |
+|-|-|
+| Preamble | 325 known bits |
+| Each block | 8 scrambled bytes, lowest bit first, and a bit that makes the number of ones even |
+| Postamble | 65 bits, which push the last block out |
+
+A block comes out exactly 65 samples after the sample of its parity bit. The listed patterns are 1,
+11, 101, 111, 1001, 1111, 10101, 11011 and 11111. Those with an odd number of ones can restore parity,
+and the others find doubtful bits in blocks that pass.
+
+## How well it reads
+These counts are from bench/main.stet, for strips of 32 million bits.
+
+| Channel | Wrong before patching | Wrong after | Wrong and not doubtful | Doubtful |
+|-|-:|-:|-:|-:|
+| Lorentzian, density 2.5, 20 dB | 0 | 0 | 0 | 0 |
+| Lorentzian, density 2.5, 12 dB | 1,958 | 403 | 72 | 5,799 |
+| Lorentzian, density 2.5, 10 dB | 55,767 | 29,910 | 6,961 | 227,351 |
+| Lorentzian, density 3.2, 13 dB | 10,181 | 1,592 | 621 | 16,027 |
+| Gaussian, width 1, 15 dB | 4,079 | 4,041 | 366 | 42,357 |
+
+A Gaussian blur mostly causes pairs of mistakes, which one parity bit can't see, so they're flagged and
+not patched. One core of an AMD EPYC reads about 180 million samples a second, or 160 million without
+AVX-512. A run of 4.5 billion samples stayed at 1 MB of memory for the whole process.
+
+## What's proved
+- Path scores never overflow, however long the strip runs and whatever the samples are.
+- No index or sum in the reader or the writer goes out of range, apart from the count of blocks, at
+  2^56. That the learned pulse fits the detector's range is checked on each strip.
+- A block that the detector finds with good parity goes out unchanged, with no patch.
+- Any other block gets one patch, which restores its parity. No listed pattern inside the block that
+  would also restore it has a lower cost. That the costs are the true changes in squared error is only
+  tested.
+- Splitting the samples among calls never changes the output, or whether the strip is refused.
+
+## What's only tested
+- The learned pulse is exact for a clean preamble, and close for a noisy one.
+- The detector's bits start a path with the least error, as a textbook Viterbi algorithm finds it.
+- Costs, patches and doubtful bits match a plain version that tries every pattern.
+- Clean strips read back through any pulse, each block comes out after exactly the delay, and the
+  reader recovers after a stretch of garbage.
+- The reader's memory is fixed, since its type holds nothing on the heap.

@@ -37,6 +37,7 @@ fn with_snr(shape: [F64], snr_db: F64) -> Channel {
 
 // A head that's partway along a strip. The same seed gives the same noise.
 pub type Head { channel: Channel, signs: List<F64>, rng: random.Rng }
+  where signs.size == channel.taps.size
 
 pub fn Head.new(take channel: Channel, seed: Int) -> Head {
   Head { signs: List.filled(channel.taps.size, -1.0), channel, rng: random.new(seed) }

@@ -12,9 +12,16 @@ import ./core/layout
 import ./core/pulse { Frame, Training }
 import ./core/writer
 
+// The bytes, doubtful positions and patches that a reader has given out.
 pub type Output = detector.Output
+
+// What was flipped in a block whose parity failed.
 pub type Patch = detector.Patch
+
+// The taps, offset and noise that were learned from the preamble.
 pub type Pulse = pulse.Pulse
+
+// Writes a strip a piece at a time, where `encode` writes it all at once.
 pub type Writer = writer.Writer
 
 // A strip starts with this many bits, and a reader has to be given their samples first.
