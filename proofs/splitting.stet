@@ -17,7 +17,6 @@ internal fn splitting_changes_nothing(
 
   var split = copy reader, split_output = copy output, at: Size = 0
   for size in sizes {
-    invariant at <= samples.size
     invariant identical(
       some(split.progress(split_output, [])),
       settled(reader.progress(output, samples[..at])),
@@ -72,7 +71,6 @@ proof fn settling_early_changes_nothing(progress: Progress, more: [i16]) {
   if progress.waiting.size >= block_bits
       and added(progress.stage, progress.waiting[..block_bits], progress.output)
         is some((stage, output)) {
-    prove (progress.waiting + more)[..block_bits] == progress.waiting[..block_bits]
     prove (progress.waiting + more)[block_bits..] == progress.waiting[block_bits..] + more
     settling_early_changes_nothing(
       Progress { stage, output, waiting: progress.waiting[block_bits..] },
