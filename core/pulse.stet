@@ -1,6 +1,5 @@
 // Learns the pulse from the preamble, and scales samples to the range that the detector works in.
 
-import arrays
 import ./layout { block_bits, memory, preamble_bits, preamble_frames }
 
 pub const tap_count = memory + 1
@@ -78,8 +77,10 @@ fn Training.noise(self) -> Int { training_size * @squares - Int(@total) * @total
 pub fn Training.found_preamble(self) -> Bool { @signal() > @noise() }
 
 pub fn Training.pulse(self) -> Pulse {
+  var taps = [0.0; tap_count]
+  for k, sum in @correlations { taps[k] = F64(sum) / F64(training_size) }
   Pulse {
-    taps: arrays.map(@correlations, sum => F64(sum) / F64(training_size)),
+    taps,
     offset: F64(@total) / F64(training_size),
     noise: F64(@noise()).sqrt() / F64(training_size),
   }

@@ -1,4 +1,3 @@
-import arrays
 import ../simulation { Channel }
 
 fn frame_of(samples: [i16]) -> Frame {
@@ -16,7 +15,8 @@ fn train(samples: [i16]) -> Training {
 type SmallTap = Int where -4000 <= it <= 4000
 
 test "a clean preamble gives the exact pulse" (whole: [SmallTap; tap_count], offset: SmallTap) {
-  taps = arrays.map(whole, tap => F64(tap))
+  var taps = [0.0; tap_count]
+  for k, tap in whole { taps[k] = F64(tap) }
   training = train(Channel { taps: copy taps[..], offset: F64(offset) }.read(layout.preamble))
   expect training.pulse() == Pulse { taps, offset: F64(offset), noise: 0.0 }
   expect training.found_preamble() == whole.any(tap => tap != 0)

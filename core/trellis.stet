@@ -6,7 +6,6 @@
 // score's low five bits hold the state that its path was in when the hop began. So taking the
 // smaller of two scores also records the decision, and tracing back goes five bits at a time.
 
-import arrays
 import ./layout { Block, block_bits, memory }
 import ./pulse { Sample, Taps, max_level, max_sample }
 
@@ -109,7 +108,7 @@ pub simd fn Trellis.advance(edit self, samples: [Sample; block_bits]) {
   ranked = labeled(scores)
   var lowest = ranked[0]
   for state in 0..states { lowest = min(lowest, ranked[state]) }
-  @scores = arrays.map(ranked, score => score - (lowest - lowest % states))
+  for state in 0..states { @scores[state] = ranked[state] - (lowest - lowest % states) }
   @best = u8(lowest % states)
 }
 
