@@ -62,3 +62,9 @@ test "a spike is clipped" {
   expect scale.apply([32_767; block_bits]) == [max_sample; block_bits]
   expect scale.apply([-32_768; block_bits]) == [-max_sample; block_bits]
 }
+
+test "the loudest preamble fits the detector's range" {
+  taps = List.filled(each(1..=tap_count), each(1e6, -1e6))
+  scale = train(Channel { taps }.read(layout.preamble)).scale()
+  expect scale.taps.sum(tap => Int(tap).abs()) > max_level / 2 - tap_count
+}

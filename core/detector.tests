@@ -1,0 +1,55 @@
+import random
+import ./plain
+import ./writer { Writer }
+import ../simulation { Channel }
+
+fn frames_of(samples: [i16]) -> List<Frame> {
+  samples.chunks(block_bits).map(chunk => {
+    var frame: Frame = [0; block_bits]
+    frame.copy_from(chunk)
+    frame
+  })
+}
+
+// The bits that went out, as they lie on the strip, after the preamble's last five.
+fn bits_given_out(output: Output) -> List<Bool> {
+  var bits = List<Bool>()
+  var strip = Writer.start(edit bits)
+  strip.write(output.bytes, edit bits)
+  copy bits[layout.preamble_bits - memory..]
+}
+
+fn undo(take bits: List<Bool>, patches: [Patch], block: Int) -> List<Bool> {
+  patch = patches.first_where(each => each.block == block) else return bits
+  plain.flipped(bits, patch.pattern, patch.start)
+}
+
+// The other tests of patches are given a window. This one checks how the detector puts it together.
+test "each patch on a noisy strip is the cheapest, counting the bits and samples around it" {
+  var rng = random.new(1), written = List<Bool>()
+  var strip = Writer.start(edit written)
+  strip.write(rng.bytes(1600), edit written)
+  frames = frames_of(Channel.lorentzian(2.5, 7.0).read(written))
+
+  var training = Training.new(), output = Output {}, scaled = List<Sample>()
+  for frame in frames[..layout.preamble_frames] { training.add(frame) }
+  var detector = Detector.new(training)
+  for frame in frames[layout.preamble_frames..] {
+    detector.add(frame, edit output)
+    scaled.extend(detector.scale.apply(frame))
+  }
+
+  bits = bits_given_out(output)
+  expect output.patches.size > 50
+  for patch in output.patches {
+    at = patch.block * block_bits
+    if at + 2 * block_bits + memory > bits.size { continue }
+
+    // The next block hadn't been patched yet when this one went out.
+    next = undo(copy bits[at + 65..at + 135], output.patches, patch.block + 1)
+    patched = bits[at..at + 70] + next[5..10]
+    fixes = plain.even_readings(undo(copy patched, output.patches, patch.block), costs.patterns)
+    samples = scaled[at..at + window_size]
+    expect patched == fixes.min_by(fix => plain.squared_error(detector.scale.taps, samples, fix))
+  }
+}
