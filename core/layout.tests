@@ -24,11 +24,16 @@ test "scrambling twice changes nothing" (payload: u64, number: Size) {
   expect scramble(scramble(payload, number), number) == payload
 }
 
-// These are SplitMix64's first outputs from seed 0. Changing them would spoil strips already
-// written.
+// These are SplitMix64's outputs from seed 0, out to the last block that a strip can have. Changing
+// them would spoil strips already written.
 test scramble {
-  0, 0 => 0xe220_a839_7b1d_cdaf
-  0, 1 => 0x6e78_9e6a_a1b9_65f4
+  0, 0             => 0xe220_a839_7b1d_cdaf
+  0, 1             => 0x6e78_9e6a_a1b9_65f4
+  0, 255           => 0x5a58_32bb_47bc_f19e
+  0, 256           => 0xcbdc_6d34_b7c7_534d
+  0, 65_536        => 0xa553_5d75_dd6e_7a02
+  0, 1 << 32       => 0x4609_3cf9_861e_c2e4
+  0, (1 << 56) - 1 => 0x644f_774c_7839_40ab
 }
 
 test "a flip can reach the parity bit" {
