@@ -40,6 +40,40 @@ test "no preamble is found in a blank strip, in noise, or at the wrong place" {
   expect not train(samples).found_preamble()
 }
 
+// A preamble's samples, with noise that no pulse or offset can explain any part of: the product of
+// two neighboring bits' signs. So the pulse explains exactly the sum of the squares of its taps,
+// and leaves the square of `noise`. The first five samples hold a spike, since they mustn't count.
+fn with_exact_noise(taps: [F64], noise: Int, offset: F64) -> List<i16> {
+  var samples = Channel { taps, offset }.read(layout.preamble)
+  for at, edit sample in samples {
+    if at < memory {
+      sample = 32_767
+    } else {
+      sample += i16(if layout.preamble[at] == layout.preamble[at - 1] { noise } else { -noise })
+    }
+  }
+
+  samples
+}
+
+test "a preamble is found only if the pulse explains more than half of the variance" {
+  // The squares of these taps add up to the square of 9000.
+  taps = each(
+    [9000.0, 0.0, 0.0, 0.0, 0.0, 0.0],
+    [0.0, 0.0, 0.0, 0.0, 0.0, -9000.0],
+    [1000.0, -2000.0, 7000.0, 5000.0, -1000.0, 1000.0],
+  )
+
+  (noise, offset) = (each(8999, 9000, 9001), each(0.0, -6000.0))
+  training = train(with_exact_noise(taps, noise, offset))
+  expect training.pulse() == Pulse { taps, offset, noise: F64(noise) }
+  expect training.found_preamble() == (noise < 9000)
+}
+
+test "the least that a pulse can explain beyond half of the variance is enough" {
+  expect train(with_exact_noise([9000.0, 1.0], 9000, 0.0)).found_preamble()
+}
+
 test "scaled samples match the scaled taps, at any gain and offset" {
   gain = each(1.0, -3.0, 100.0, 2500.0)
   taps = [1.0, 3.0, 2.0, -2.0, -3.0, -1.0].map(tap => tap * gain)
