@@ -110,7 +110,23 @@ fn fitted(correlations: [Sum; tap_count], shift: Shift) -> Taps? {
 // Adding this before a shift makes it round to the nearest.
 inline fn half(shift: Shift) -> i32 { (i32(1) << shift) >> 1 }
 
+// Whether `rounded` is the whole number nearest to `exact / 2^shift`. A tie goes up.
+spec fn is_nearest(rounded: Int, exact: Int, shift: Shift) -> Bool {
+  -(1 << shift) < 2 * ((rounded << shift) - exact) <= 1 << shift
+}
+
+// Whether `scaled` is the nearest to what's left of a sample without the offset, or is clipped on
+// its way there.
+spec fn Scale.gives(self, sample: i16, scaled: Sample) -> Bool {
+  exact = sample * training_size - @total
+  is_nearest(scaled, exact, @shift)
+    or (scaled == max_sample and exact > max_sample << @shift)
+    or (scaled == -max_sample and exact < -max_sample << @shift)
+}
+
 pub simd fn Scale.apply(self, frame: Frame) -> [Sample; block_bits] {
+  claim every i in 0..block_bits { @gives(frame[i], result[i]) }
+
   bias = half(@shift) - @total
   var scaled: [Sample; block_bits] = [0; block_bits]
   for i in 0..block_bits {

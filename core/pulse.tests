@@ -91,6 +91,24 @@ test "scaled samples match the scaled taps, at any gain and offset" {
   }
 }
 
+test "samples are rounded to the nearest, and a tie goes up" {
+  // This pulse is divided by 2048 / 320, so each step of a scaled sample is 6.4 of the head's.
+  scale = train(Channel { taps: [1024.0], offset: 100.0 }.read(layout.preamble)).scale()
+  expect scale.taps == [160, 0, 0, 0, 0, 0]
+  for (sample, scaled) in [
+    (3, 0),
+    (4, 1),
+    (-3, 0),
+    (-4, -1),
+    (15, 2),
+    (16, 3),
+    (-16, -2),
+    (-17, -3),
+  ] {
+    expect scale.apply([i16(100 + sample); block_bits]).all(each => each == scaled)
+  }
+}
+
 test "a spike is clipped" {
   scale = train(Channel { taps: [1.0] }.read(layout.preamble)).scale()
   expect scale.apply([32_767; block_bits]) == [max_sample; block_bits]
