@@ -68,15 +68,14 @@ fn release(window: Window, taps: [Tap; tap_count], number: Size, edit output: Ou
   // Whatever the patch was, no block goes out with bad parity.
   claim result.passes()
 
+  // Doubtful positions count from the start of the strip, however far along it this block is.
+  spec table = costs.score(taps, window)
+  spec mask = repair.doubtful_bits(window.block, table, repair.choose_patch(window.block, table))
+  claim output.doubtful == old output.doubtful + positions(mask, number, payload_bits)
+
   scored = costs.score(taps, window)
   patch = repair.choose_patch(window.block, scored)
-  var doubtful = repair.doubtful_bits(window.block, scored, patch)
-  while doubtful != 0 {
-    decreases doubtful
-
-    output.doubtful.push(number * payload_bits + masks.first_set_bit(doubtful))
-    doubtful = masks.clear_first_set_bit(doubtful)
-  }
+  list_positions(repair.doubtful_bits(window.block, scored, patch), number, edit output.doubtful)
 
   var block = window.block
   if patch is some(flip) {
@@ -86,4 +85,43 @@ fn release(window: Window, taps: [Tap; tap_count], number: Size, edit output: Ou
 
   output.bytes.put_le64(layout.scramble(block.payload, number))
   block
+}
+
+// The place on the strip of each bit that's set among the first `count` of a block's mask, in
+// order.
+spec fn positions(mask: u64, number: Int, count: Int) -> [Int] {
+  require 0 <= count <= payload_bits
+
+  if count == 0 { return [] }
+  at = count - 1
+  positions(mask, number, at) + if has_bit(mask, at) { [64 * number + at] } else { [] }
+}
+
+inline fn list_positions(mask: u64, number: Size, edit list: List<Int>) {
+  claim list == old list + positions(mask, number, payload_bits)
+
+  var left = mask
+  spec var done = 0
+  while left != 0 {
+    invariant 0 <= done <= payload_bits
+    invariant every at in 0..payload_bits {
+      has_bit(left, at) == (at >= done and has_bit(mask, at))
+    }
+
+    invariant list == old list + positions(mask, number, done)
+    decreases left
+
+    first = masks.first_set_bit(left)
+    prove every at in done..first + 1 {
+      positions(mask, number, at) == positions(mask, number, done)
+    }
+
+    list.push(number * payload_bits + first)
+    left = masks.clear_first_set_bit(left)
+    spec done = first + 1
+  }
+
+  prove every at in done..payload_bits + 1 {
+    positions(mask, number, at) == positions(mask, number, done)
+  }
 }

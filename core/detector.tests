@@ -11,6 +11,16 @@ fn frames_of(samples: [i16]) -> List<Frame> {
   })
 }
 
+// A detector that has read a noisy strip's preamble, and the frames that follow it.
+fn noisy_strip(blocks: Size) -> (Detector, List<Frame>) {
+  var rng = random.new(1), written = List<Bool>(), training = Training.new()
+  var strip = Writer.start(edit written)
+  strip.write(rng.bytes(8 * blocks), edit written)
+  frames = frames_of(Channel.lorentzian(2.5, 7.0).read(written))
+  for frame in frames[..layout.preamble_frames] { training.add(frame) }
+  (Detector.new(training), copy frames[layout.preamble_frames..])
+}
+
 // The bits that went out, as they lie on the strip, after the preamble's last five.
 fn bits_given_out(output: Output) -> List<Bool> {
   var bits = List<Bool>()
@@ -26,15 +36,9 @@ fn undo(take bits: List<Bool>, patches: [Patch], block: Int) -> List<Bool> {
 
 // The other tests of patches are given a window. This one checks how the detector puts it together.
 test "each patch on a noisy strip is the cheapest, counting the bits and samples around it" {
-  var rng = random.new(1), written = List<Bool>()
-  var strip = Writer.start(edit written)
-  strip.write(rng.bytes(1600), edit written)
-  frames = frames_of(Channel.lorentzian(2.5, 7.0).read(written))
-
-  var training = Training.new(), output = Output {}, scaled = List<Sample>()
-  for frame in frames[..layout.preamble_frames] { training.add(frame) }
-  var detector = Detector.new(training)
-  for frame in frames[layout.preamble_frames..] {
+  (fresh, frames) = noisy_strip(200)
+  var detector = copy fresh, output = Output {}, scaled = List<Sample>()
+  for frame in frames {
     detector.add(frame, edit output)
     scaled.extend(detector.scale.apply(frame))
   }
@@ -51,5 +55,30 @@ test "each patch on a noisy strip is the cheapest, counting the bits and samples
     fixes = plain.even_readings(undo(copy patched, output.patches, patch.block), costs.patterns)
     samples = scaled[at..at + window_size]
     expect patched == fixes.min_by(fix => plain.squared_error(detector.scale.taps, samples, fix))
+  }
+}
+
+test "far along a strip, positions and keys go on from the number of blocks so far" {
+  (fresh, frames) = noisy_strip(20)
+  var near = copy fresh, near_output = Output {}, far_output = Output {}
+  near.add(frames[0], edit near_output)
+
+  // Each count passes a power of two partway through these frames.
+  skipped = (1 << each(8, 12, 16, 25, 32, 55)) - 10
+  var far = Detector { ..near, frames: near.frames + skipped }
+  for frame in frames[1..] {
+    near.add(frame, edit near_output)
+    far.add(frame, edit far_output)
+  }
+
+  expect near_output.doubtful.any(at => at >= 64 * 10)
+  expect near_output.patches.any(patch => patch.block >= 10)
+  expect far_output.doubtful == near_output.doubtful.map(at => at + 64 * skipped)
+  expect far_output.patches
+    == near_output.patches.map(patch => Patch { ..patch, block: patch.block + skipped })
+
+  for number in 0..19 {
+    expect layout.scramble(far_output.bytes.load_le64(8 * number), number + skipped)
+      == layout.scramble(near_output.bytes.load_le64(8 * number), number)
   }
 }

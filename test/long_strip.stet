@@ -10,10 +10,18 @@ const pieces = 500
 const first_damaged = 100
 const last_damaged = 199
 
+// Whether there are doubtful bits and patches, and all lie in this range of the strip's blocks.
+fn is_flagged(output: Output, from: Int, to: Int) -> Bool {
+  not output.doubtful.is_empty()
+    and not output.patches.is_empty()
+    and output.doubtful.all(at => 64 * from <= at < 64 * to)
+    and output.patches.all(patch => from <= patch.block < to)
+}
+
 fn main() -> u8 {
   var rng = random.new(1), head = Head.new(Channel.lorentzian(2.5, 20.0), 2), bits = List<Bool>()
   var writer = Writer.start(edit bits), reader = Reader.new(), output = Output {}
-  var sent = List<u8>()
+  var sent = List<u8>(), blocks_read = 0
   for piece in 0..pieces {
     bytes = rng.bytes(piece_bytes)
     sent.extend(bytes)
@@ -35,6 +43,13 @@ fn main() -> u8 {
       return 1
     }
 
+    blocks_due = blocks_read + output.bytes.size / 8
+    if first_damaged <= piece <= last_damaged and not is_flagged(output, blocks_read, blocks_due) {
+      Log.line("the damage in piece {piece} wasn't flagged where it lies")
+      return 1
+    }
+
+    blocks_read = blocks_due
     sent.remove_range(0, output.bytes.size)
     output = Output {}
   }
