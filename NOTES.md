@@ -27,8 +27,9 @@
 ## Other rules
 - A preamble is refused unless the pulse that fits it explains more than half of its samples' variance.
   The reader then gives out nothing, and every later `push` or `finish` fails.
-- Errors and costs are measured on scaled samples. The scale is a power of two that brings the pulse's
-  largest swing to at most 256, and samples are rounded and clipped at 512 either side of the offset.
+- Errors and costs are measured on scaled samples. The scale is the largest, in steps of at most 3%,
+  at which the pulse swings no further than 256, and rounding its taps moves no level by 1.5 or more.
+  Samples are rounded to the nearest, with a tie going up, and clipped at 512 either side of the offset.
 - A pattern's cost is what it adds to the squared error of the 70 samples that the block's bits reach.
   The block before it counts as it went out, with its patch.
 - If patches tie, the pattern that's listed first wins, and then the earliest start.

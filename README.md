@@ -61,10 +61,10 @@ These counts are from bench/main.stet, for strips of 32 million bits.
 | Channel | Wrong before patching | Wrong after | Wrong and not doubtful | Doubtful |
 |-|-:|-:|-:|-:|
 | Lorentzian, density 2.5, 20 dB | 0 | 0 | 0 | 0 |
-| Lorentzian, density 2.5, 12 dB | 1,958 | 403 | 72 | 5,799 |
-| Lorentzian, density 2.5, 10 dB | 55,767 | 29,910 | 6,961 | 227,351 |
-| Lorentzian, density 3.2, 13 dB | 10,181 | 1,592 | 621 | 16,027 |
-| Gaussian, width 1, 15 dB | 4,079 | 4,041 | 366 | 42,357 |
+| Lorentzian, density 2.5, 12 dB | 1,909 | 394 | 74 | 5,510 |
+| Lorentzian, density 2.5, 10 dB | 54,826 | 29,233 | 6,767 | 223,512 |
+| Lorentzian, density 3.2, 13 dB | 10,674 | 1,703 | 664 | 16,888 |
+| Gaussian, width 1, 15 dB | 3,988 | 3,965 | 369 | 40,909 |
 
 A Gaussian blur mostly causes pairs of mistakes, which one parity bit can't see, so they're flagged and
 not patched. One core of an AMD EPYC reads about 180 million samples a second, or 160 million without

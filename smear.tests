@@ -44,6 +44,28 @@ test "long runs of one byte read back through heads that can't tell such runs ap
   expect decode(channel.read(encode(bytes))).bytes == bytes
 }
 
+// Returns bytes that are written as the same payload in each block, in spite of the scrambler.
+fn written_as(payload: u64, blocks: Size) -> List<u8> {
+  List
+    .filled_by(blocks, number => layout.scramble(payload, number))
+    .flat_map(word => word.le_bytes())
+}
+
+// These heads can barely tell such a strip from one with the opposite bits, or with its bits
+// rotated. Rounding once favored the wrong reading, by a little on each sample, until it won.
+test "a clean strip reads back even if its bits repeat from end to end" {
+  (zeros, fives) = (u64(0), u64(0x318c_6318_c631_8c63))
+  (payload, taps) = each(
+    (zeros, [-3014.0, 3728.0, 360.0, 2612.0, -1565.0, -2193.0]),
+    (zeros, [261.0, 1405.0, -2339.0, 1177.0, 1200.0, -1671.0]),
+    (fives, [-1584.0, -2906.0, -2936.0, -2919.0, -2903.0, -1379.0]),
+    (fives, [1803.0, 3637.0, 3624.0, 3623.0, 3615.0, 1817.0]),
+  )
+
+  bytes = written_as(payload, 256)
+  expect decode(Channel { taps }.read(encode(bytes))).bytes == bytes
+}
+
 test "each block comes out exactly one delay after its last sample" {
   bytes = random_bytes(40, 1)
   var reader = Reader.new(), output = Output {}
@@ -114,7 +136,7 @@ test "a misread bit is patched, wherever it is in a block" {
 test "three misread bits are patched together, in the first block and the last" {
   // A head only confuses three bits if they alternate, so these bytes are written as 1010…, up to
   // and including the parity bit.
-  bytes = [0, 1, 2].flat_map(number => layout.scramble(0x5554_5555_5555_5555, number).le_bytes())
+  bytes = written_as(0x5554_5555_5555_5555, 3)
   (block, start) = (each(0, 2), each(0, 30, 62))
   at = 65 * block + start
   output = decode(misleading(bytes, [at, at + 1, at + 2]))

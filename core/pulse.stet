@@ -7,7 +7,8 @@ pub const tap_count = memory + 1
 // The preamble's first few samples depend on bits before the strip, so they aren't used.
 const training_size = preamble_bits - memory
 
-// After scaling, the pulse swings between half of this and all of it to either side of zero.
+// After scaling, the pulse swings at most this far to either side of zero, and usually nearly as
+// far.
 pub const max_level = 256
 
 // Scaled samples are clipped here, well beyond any level, so that one spike can't outweigh a block.
@@ -87,24 +88,42 @@ pub fn Training.pulse(self) -> Pulse {
 }
 
 // The pulse in the detector's units, and how to bring samples into them.
-pub type Scale { pub readonly taps: Taps, total: Sum, shift: Shift }
+pub type Scale { pub readonly taps: Taps, total: Sum, factor: Factor }
 
-const max_shift = 18
+// Stands for `gain / 2^shift`.
+data Factor { gain: Gain, shift: Shift }
+
+const max_gain = 64
+const max_shift = 30
+type Gain = i32 where max_gain / 2 < it <= max_gain
 type Shift = Int where 0 <= it <= max_shift
 
-// Divides by the smallest power of two that makes the pulse fit.
+// Multiplies by the largest factor at which the pulse fits, and rounds well.
 pub fn Training.scale(self) -> Scale {
   for shift in 0..max_shift + 1 {
-    if fitted(@correlations, shift) is some(taps) { return Scale { taps, total: @total, shift } }
+    for gain in reverse max_gain / 2 + 1..max_gain + 1 {
+      factor = Factor { gain: i32(gain), shift }
+      if fitted(@correlations, factor) is some(taps) {
+        return Scale { taps, total: @total, factor }
+      }
+    }
   }
 
-  panic("the largest shift fits any pulse")
+  panic("the smallest factor fits any pulse")
 }
 
-fn fitted(correlations: [Sum; tap_count], shift: Shift) -> Taps? {
-  var taps: [Tap; tap_count] = [0; tap_count]
-  for k, sum in correlations { taps[k] = try Tap.of((sum + half(shift)) >> shift) }
-  Taps.of(taps)
+// Rounding mustn't move any level by as much as one and a half. A clean sample is then within one
+// of its own level, and since levels differ by even numbers, it's no nearer to any other. Otherwise
+// a wrong reading of bits that repeat could gain a little on every sample, and win in the end.
+fn fitted(correlations: [Sum; tap_count], factor: Factor) -> Taps? {
+  var taps: [Tap; tap_count] = [0; tap_count], moved = 0
+  for k, sum in correlations {
+    exact = sum * factor.gain
+    taps[k] = try Tap.of((exact + half(factor.shift)) >> factor.shift)
+    moved += (Int(taps[k]) * (1 << factor.shift) - exact).abs()
+  }
+
+  if 2 * moved < 3 << factor.shift { Taps.of(taps) } else { none }
 }
 
 // Adding this before a shift makes it round to the nearest.
@@ -118,20 +137,20 @@ spec fn is_nearest(rounded: Int, exact: Int, shift: Shift) -> Bool {
 // Whether `scaled` is the nearest to what's left of a sample without the offset, or is clipped on
 // its way there.
 spec fn Scale.gives(self, sample: i16, scaled: Sample) -> Bool {
-  exact = sample * training_size - @total
-  is_nearest(scaled, exact, @shift)
-    or (scaled == max_sample and exact > max_sample << @shift)
-    or (scaled == -max_sample and exact < -max_sample << @shift)
+  (exact, shift) = ((sample * training_size - @total) * @factor.gain, @factor.shift)
+  is_nearest(scaled, exact, shift)
+    or (scaled == max_sample and exact > max_sample << shift)
+    or (scaled == -max_sample and exact < -max_sample << shift)
 }
 
 pub simd fn Scale.apply(self, frame: Frame) -> [Sample; block_bits] {
   claim every i in 0..block_bits { @gives(frame[i], result[i]) }
 
-  bias = half(@shift) - @total
+  Factor { gain, shift } = @factor
+  (slope, bias) = (training_size * gain, half(shift) - @total * gain)
   var scaled: [Sample; block_bits] = [0; block_bits]
   for i in 0..block_bits {
-    scaled[i] =
-      i16(((i32(frame[i]) * training_size + bias) >> @shift).clamp(-max_sample, max_sample))
+    scaled[i] = i16(((i32(frame[i]) * slope + bias) >> shift).clamp(-max_sample, max_sample))
   }
 
   scaled

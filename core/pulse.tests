@@ -74,6 +74,15 @@ test "the least that a pulse can explain beyond half of the variance is enough" 
   expect train(with_exact_noise([9000.0, 1.0], 9000, 0.0)).found_preamble()
 }
 
+fn level_in_preamble(taps: Taps, at: Int) -> Int {
+  var level = 0
+  for k, tap in taps {
+    level += if at >= k and layout.preamble[at - k] { tap } else { -tap }
+  }
+
+  level
+}
+
 test "scaled samples match the scaled taps, at any gain and offset" {
   gain = each(1.0, -3.0, 100.0, 2500.0)
   taps = [1.0, 3.0, 2.0, -2.0, -3.0, -1.0].map(tap => tap * gain)
@@ -82,19 +91,25 @@ test "scaled samples match the scaled taps, at any gain and offset" {
   expect max_level / 2 - tap_count <= scale.taps.sum(tap => Int(tap).abs()) <= max_level
 
   for at, sample in scale.apply(frame_of(samples[..block_bits])) {
-    var level = 0
-    for k, tap in scale.taps {
-      level += if at >= k and layout.preamble[at - k] { tap } else { -tap }
-    }
+    expect (sample - level_in_preamble(scale.taps, at)).abs() <= 1
+  }
+}
 
-    expect (sample - level).abs() <= 3
+test "a clean sample is scaled to within one of its level, whatever the pulse" (
+  taps: [SmallTap; tap_count],
+  offset: SmallTap,
+) {
+  samples = Channel { taps: taps.map(tap => F64(tap)), offset: F64(offset) }.read(layout.preamble)
+  scale = train(samples).scale()
+  for at, sample in samples {
+    expect (scale.apply([sample; block_bits])[0] - level_in_preamble(scale.taps, at)).abs() <= 1
   }
 }
 
 test "samples are rounded to the nearest, and a tie goes up" {
-  // This pulse is divided by 2048 / 320, so each step of a scaled sample is 6.4 of the head's.
-  scale = train(Channel { taps: [1024.0], offset: 100.0 }.read(layout.preamble)).scale()
-  expect scale.taps == [160, 0, 0, 0, 0, 0]
+  // Each step of a scaled sample is 6.4 of the head's.
+  scale = train(Channel { taps: [1000.0, 638.0], offset: 100.0 }.read(layout.preamble)).scale()
+  expect scale.taps == [156, 100, 0, 0, 0, 0]
   for (sample, scaled) in [
     (3, 0),
     (4, 1),
