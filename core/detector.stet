@@ -65,6 +65,16 @@ fn release(window: Window, taps: [Tap; tap_count], number: Size, edit output: Ou
           + [Patch { block: number, start: flip.start, pattern: flip.pattern() }]
   }
 
+  // No listed pattern that restores parity would explain the samples better than the patch does.
+  claim if not window.block.passes() {
+    every other: repair.Flip {
+      if other.apply(window.block).passes() {
+        Window { ..window, block: result }.error(taps)
+          <= window.flipped(other.pattern(), other.start).error(taps)
+      }
+    }
+  }
+
   // Whatever the patch was, no block goes out with bad parity.
   claim result.passes()
 
