@@ -6,6 +6,8 @@
 // score's low five bits hold the state that its path was in when the hop began. So taking the
 // smaller of two scores also records the decision, and tracing back goes five bits at a time.
 
+part proofs/hop
+
 import ./layout { Block, block_bits, memory }
 import ./pulse { Sample, Taps, max_level, max_sample }
 
@@ -19,8 +21,12 @@ pub type State = u8 where it < states
 // clear.
 const spacing = 8
 
-type Level = i32 where -spacing * max_level <= it <= spacing * max_level
-type SpacedSample = i32 where -spacing * max_sample <= it <= spacing * max_sample
+type Level = i32 where -spacing * max_level <= it <= spacing * max_level and it % spacing == 0
+
+type SpacedSample = i32
+  where -spacing * max_sample <= it <= spacing * max_sample and it % spacing == 0
+
+type SpacedFrame = [SpacedSample; block_bits]
 
 const max_error = spacing * (max_level + max_sample)
 const max_cost = max_error * max_error
@@ -29,6 +35,7 @@ const max_cost = max_error * max_error
 const max_lag = memory * max_cost + 2 * states
 
 type Slot = Int where 0 <= it < memory
+type Hop = Int where 0 <= it < hops_per_frame
 type Scores = [u32; states]
 
 // For each state at the end of a hop, the state that its best path was in at the start.
@@ -79,7 +86,7 @@ fn sign_at(state: Int, slot: Slot) -> Int {
 pub simd fn Trellis.advance(edit self, samples: [Sample; block_bits]) {
   claim never panics
 
-  var spaced: [SpacedSample; block_bits] = [0; block_bits]
+  var spaced: SpacedFrame = [0; block_bits]
   for i in 0..block_bits { spaced[i] = spacing * i32(samples[i]) }
 
   @earlier = @latest
@@ -88,19 +95,7 @@ pub simd fn Trellis.advance(edit self, samples: [Sample; block_bits]) {
     invariant every s in 0..states { scores[s] <= (index + 1) * max_lag }
     invariant index == 0 or are_close(scores, memory)
 
-    scores = labeled(scores)
-    for slot in 0..memory {
-      invariant every s in 0..states {
-        scores[s] <= (index + 1) * max_lag + states + slot * max_cost
-      }
-
-      invariant are_close(scores, slot)
-
-      spec before = scores
-      scores = step(scores, slot, spaced[index * memory + slot], @levels[slot])
-      proof steps_stay_close(before, scores, slot)
-    }
-
+    scores = hop(scores, index, spaced, @levels)
     for state in 0..states { @latest[index][state] = u8(scores[state] % states) }
   }
 
@@ -112,44 +107,33 @@ pub simd fn Trellis.advance(edit self, samples: [Sample; block_bits]) {
   @best = u8(lowest % states)
 }
 
-// After some steps of a hop, states that only differ in the slots that were replaced can be reached
-// from the same places, so their scores differ by no more than those steps can cost.
-spec fn are_close(scores: Scores, steps: Int) -> Bool {
-  require 0 <= steps <= memory
+// Takes the five steps of one of a frame's hops.
+inline fn hop(start: Scores, index: Hop, spaced: SpacedFrame, levels: [Levels; memory]) -> Scores {
+  proved require every s in 0..states { start[s] <= (index + 1) * max_lag }
+  claim every s in 0..states { result[s] <= (index + 2) * max_lag }
+  claim are_close(result, memory)
 
-  every a in 0..states {
-    every b in 0..states {
-      if a >> steps == b >> steps { scores[a] <= scores[b] + steps * max_cost }
+  // Each state gets the lowest score that any five bits can give it, and says where they began.
+  claim are_lowest(result, start, Stretch { levels, spaced, index }, memory)
+
+  spec stretch = Stretch { levels, spaced, index }
+  var scores = labeled(start)
+  proof labels_are_lowest(scores, start, stretch)
+  for slot in 0..memory {
+    invariant every s in 0..states {
+      scores[s] <= (index + 1) * max_lag + states + slot * max_cost
     }
+
+    invariant are_close(scores, slot)
+    invariant are_lowest(scores, start, stretch, slot)
+
+    spec before = scores
+    scores = step(scores, slot, spaced[index * memory + slot], levels[slot])
+    proof steps_stay_close(before, scores, slot)
+    proof steps_stay_lowest(before, scores, start, stretch, slot)
   }
-}
 
-// Each new score is the lower of its two old ones, plus no more than one step can cost.
-spec fn is_step(before: Scores, after: Scores, slot: Slot) -> Bool {
-  every s in 0..states {
-    0 <= after[s] - min(before[s], before[s ^ (1 << slot)]) <= max_cost
-  }
-}
-
-proof fn steps_stay_close(before: Scores, after: Scores, slot: Slot) {
-  require are_close(before, slot), is_step(before, after, slot)
-  claim are_close(after, slot + 1)
-
-  prove every a in 0..states {
-    every b in 0..states {
-      if a >> (slot + 1) == b >> (slot + 1) { after[a] <= after[b] + (slot + 1) * max_cost }
-    }
-  } by {
-    partners_pair_up(a, b, slot)
-  }
-}
-
-proof fn partners_pair_up(a: Int, b: Int, slot: Slot) {
-  require 0 <= a < states, 0 <= b < states
-  claim if a >> (slot + 1) == b >> (slot + 1) {
-    (a >> slot == b >> slot and (a ^ (1 << slot)) >> slot == (b ^ (1 << slot)) >> slot)
-      or ((a ^ (1 << slot)) >> slot == b >> slot and a >> slot == (b ^ (1 << slot)) >> slot)
-  } by bits
+  scores
 }
 
 // Puts each state's own number in the low bits of its score.
@@ -167,6 +151,7 @@ inline fn labeled(scores: Scores) -> Scores {
 inline fn step(scores: Scores, slot: Slot, sample: SpacedSample, levels: Levels) -> Scores {
   proved require every s in 0..states { scores[s] <= u32.max_value() - max_cost }
   claim is_step(scores, result, slot)
+  claim takes_the_lower(scores, result, slot, sample, levels)
 
   var partners: Scores = [0; states], next: Scores = [0; states]
   for state in 0..states { partners[state] = scores[state ^ (1 << slot)] }
