@@ -42,3 +42,22 @@ pub spec fn squared_error(
   if count <= 0 { return 0 }
   squared_error(taps, samples, bits, count - 1) + square(miss(taps, samples, bits, count - 1))
 }
+
+// Any bits at all, of any length. Those that are missing count as zeros.
+pub spec data Reading { bits: List<Bool> }
+
+// The preamble ends in five zeros.
+pub spec fn follows_preamble(bits: [Bool]) -> Bool {
+  every at in 0..memory { sign_at(bits, at) == -1 }
+}
+
+// There's a bit for each sample, and no other bits after the preamble have less squared error.
+pub spec fn is_best(taps: [Tap; tap_count], samples: [Sample], bits: [Bool]) -> Bool {
+  opaque
+  bits.size == memory + samples.size and follows_preamble(bits) and every other: Reading {
+    if follows_preamble(other.bits) {
+      squared_error(taps, samples, bits, samples.size)
+        <= squared_error(taps, samples, other.bits, samples.size)
+    }
+  }
+}

@@ -6,10 +6,11 @@
 // score's low five bits hold the state that its path was in when the hop began. So taking the
 // smaller of two scores also records the decision, and tracing back goes five bits at a time.
 
-part proofs/hop
+part proofs/hop, proofs/paths
 
 import ./layout { Block, block_bits, memory }
 import ./pulse { Sample, Taps, max_level, max_sample }
+import ./model
 
 const states = 1 << memory
 const hops_per_frame = block_bits / memory
@@ -51,20 +52,50 @@ pub type Trellis {
   best: State,
   earlier: [Origins; hops_per_frame],
   latest: [Origins; hops_per_frame],
+  past: ProofOnly<Past>,
 }
+  // No bits would explain all the samples so far better than the best path does.
+  claim model.is_best(@taps(), @samples(), @best_path())
   // However many frames have gone by, the scores are as small as they were at the start.
   claim every score in @scores { score <= max_lag }
+  claim are_levels(@levels, @past.taps)
+  claim @past.samples.size == memory * @past.origins.size and @past.gives(@scores)
+  claim @past.has_frame(@latest, 1) and @past.has_frame(@earlier, 2)
+
+// What a trellis would hold if it never forgot anything, and how much it has taken off every score.
+spec data Past { taps: Taps, samples: List<Sample>, origins: List<Origins>, dropped: Int }
+
+pub spec fn Trellis.taps(self) -> Taps { @past.taps }
+
+// Every sample that the trellis has been given.
+pub spec fn Trellis.samples(self) -> [Sample] { @past.samples }
+
+// The bits that tracing back would find, if it could go all the way to the preamble.
+pub spec fn Trellis.best_path(self) -> [Bool] { survivor(@past.origins, @best) }
 
 // Starts after the preamble, which ends in five zeros.
 pub fn Trellis.new(taps: Taps) -> Trellis {
+  claim result.taps() == taps and result.samples().is_empty()
+
   var levels = [Levels { same: [0; states], changed: [0; states] }; memory]
   for slot in 0..memory {
+    invariant every done in 0..slot {
+      every s in 0..states { is_level(levels[done], taps, done, s) }
+    }
+
     for state in 0..states {
+      invariant every done in 0..slot {
+        every s in 0..states { is_level(levels[done], taps, done, s) }
+      }
+
+      invariant every s in 0..state { is_level(levels[slot], taps, slot, s) }
+
       var recent = 0
       for k in 0..memory {
         recent += taps[k] * sign_at(state, (slot + memory - k) % memory)
       }
 
+      prove recent == recent_level(taps, slot, state)
       oldest = taps[memory] * sign_at(state, slot)
       levels[slot].same[state] = i32(spacing * (recent + oldest))
       levels[slot].changed[state] = i32(spacing * (recent - oldest))
@@ -75,7 +106,10 @@ pub fn Trellis.new(taps: Taps) -> Trellis {
   var scores: Scores = [max_lag; states]
   scores[0] = 0
   unused: [Origins; hops_per_frame] = [[0; states]; hops_per_frame]
-  Trellis { levels, scores, best: 0, earlier: unused, latest: unused }
+  spec past = Past { taps, samples: [], origins: [], dropped: 0 }
+  proof nothing_gives_the_start(past, scores)
+  proof the_lowest_is_best(past, scores, 0)
+  Trellis { levels, scores, best: 0, earlier: unused, latest: unused, past: proof_only(past) }
 }
 
 fn sign_at(state: Int, slot: Slot) -> Int {
@@ -85,18 +119,33 @@ fn sign_at(state: Int, slot: Slot) -> Int {
 // Extends every path over one more frame.
 pub simd fn Trellis.advance(edit self, samples: [Sample; block_bits]) {
   claim never panics
+  claim @taps() == (old self).taps() and @samples() == (old self).samples() + samples
 
   var spaced: SpacedFrame = [0; block_bits]
   for i in 0..block_bits { spaced[i] = spacing * i32(samples[i]) }
+
+  spec var past = Past { ..@past, samples: @past.samples + samples }
+  proof later_samples_change_nothing(@past, samples, @scores)
 
   @earlier = @latest
   var scores = copy @scores
   for index in 0..hops_per_frame {
     invariant every s in 0..states { scores[s] <= (index + 1) * max_lag }
     invariant index == 0 or are_close(scores, memory)
+    invariant past.taps == @past.taps and past.samples == @past.samples + samples
+    invariant past.origins == @past.origins + @latest[..index] and past.gives(scores)
 
+    spec start = scores
     scores = hop(scores, index, spaced, @levels)
     for state in 0..states { @latest[index][state] = u8(scores[state] % states) }
+    proof hops_extend_paths(
+      past,
+      start,
+      scores,
+      Stretch { levels: @levels, spaced, index },
+      @latest[index],
+    )
+    spec past = Past { ..past, origins: past.origins + [@latest[index]] }
   }
 
   // Only differences matter, so the best score goes back to zero.
@@ -105,6 +154,12 @@ pub simd fn Trellis.advance(edit self, samples: [Sample; block_bits]) {
   for state in 0..states { lowest = min(lowest, ranked[state]) }
   for state in 0..states { @scores[state] = ranked[state] - (lowest - lowest % states) }
   @best = u8(lowest % states)
+
+  prove every s in 0..states { lowest <= ranked[s] }
+  prove lowest == ranked[@best]
+  proof only_differences_matter(past, scores, @scores, unlabeled(lowest))
+  @past = proof_only(Past { ..past, dropped: past.dropped + unlabeled(lowest) })
+  proof the_lowest_is_best(@past, @scores, @best)
 }
 
 // Takes the five steps of one of a frame's hops.
