@@ -3,6 +3,7 @@
 import masks
 import ./costs { Window, window_size }
 import ./layout { Block, block_bits, memory, payload_bits }
+import ./model
 import ./pulse { Frame, Pulse, Sample, Scale, Tap, Training, tap_count }
 import ./repair
 import ./trellis { State, Trellis }
@@ -30,13 +31,44 @@ pub type Detector {
   held: [Sample; block_bits] = [0; block_bits],
   before: State = 0,
 }
+  claim @trellis.taps() == @scale.taps and @trellis.samples().size == @frames * block_bits
+  claim if @frames > 0 { @held == @trellis.samples()[(@frames - 1) * block_bits..] }
+
+// Whether the window has this block's samples, and its bits from the block on are those of a path
+// that explains all the samples so far with the least squared error.
+spec fn Detector.is_best_at(self, window: Window, number: Int) -> Bool {
+  (samples, path, start) = (@trellis.samples(), @trellis.best_path(), number * block_bits)
+  model.is_best(@scale.taps, samples, path)
+    and 0 <= start <= samples.size - window_size
+    and (every n in 0..window_size { window.samples[n] == samples[start + n] })
+    and every at in memory..memory + window_size {
+      window.bit(at) == (model.sign_at(path, start + at) > 0)
+    }
+}
 
 pub fn Detector.new(training: Training) -> Detector {
+  claim result.frames == 0 and result.before == 0 and result.scale == training.scale()
+
   scale = training.scale()
   Detector { pulse: training.pulse(), scale, trellis: Trellis.new(scale.taps) }
 }
 
 pub fn Detector.add(edit self, frame: Frame, edit output: Output) {
+  claim @frames == old @frames + 1 and @scale == old @scale
+  claim @trellis.samples() == (old self).trellis.samples() + @scale.apply(frame)
+  claim if old @frames == 0 { output == old output and @before == old @before }
+
+  // Every later frame lets out one block, as the best path has it, after the last as it went out.
+  claim release.calls.size == min(old @frames, 1)
+  claim every release(window, taps, number, after) returned block {
+    number == old @frames - 1
+      and taps == @scale.taps
+      and @is_best_at(window, number)
+      and window.before == old @before
+      and @before == block.last_bits()
+      and output == after
+  }
+
   samples = @scale.apply(frame)
   @trellis.advance(samples)
   if @frames > 0 {

@@ -232,18 +232,55 @@ inline fn extended(score: u32, sample: SpacedSample, level: Level) -> u32 {
 
 // Returns what the best path holds in the frame before the latest, and the five bits after that.
 pub fn Trellis.trace_back(self) -> (Block, State) {
+  spec path = @best_path()
+  spec start = @samples().size - 2 * block_bits + memory
+  claim if start >= memory {
+    (every at in 0..block_bits { result.0.bit(at) == (model.sign_at(path, start + at) > 0) })
+      and every at in 0..memory {
+        model.is_set(result.1, at) == (model.sign_at(path, start + block_bits + at) > 0)
+      }
+  }
+
+  spec is_due = start >= memory
+  proof origins_lead_back(@past.origins, @best)
+
   var state = @best
-  for index in reverse 1..hops_per_frame { state = @latest[index][state] }
+  for index in reverse 1..hops_per_frame {
+    invariant if is_due {
+      state == state_at(path, start + block_bits + memory * (index - 1), 0)
+    }
+
+    prove if is_due {
+      @latest[index] == @past.origins[@past.origins.size - hops_per_frame + index]
+    }
+
+    state = @latest[index][state]
+  }
+
   after = state
 
   // The block's last hop has its parity bit on top, which is shifted out of the payload.
   state = @latest[0][state]
+  prove if is_due { state == state_at(path, start + block_bits - memory, 0) }
   parity = state >> (memory - 1) == 1
   var payload = u64(state)
+  proof shifting_in(0, state)
   for index in reverse 1..hops_per_frame {
+    invariant if is_due { state == state_at(path, start + memory * (index - 1), 0) }
+    invariant if is_due {
+      holds(payload, path, start + memory * (index - 1), block_bits - memory * (index - 1))
+    }
+
+    prove if is_due {
+      @earlier[index] == @past.origins[@past.origins.size - 2 * hops_per_frame + index]
+    }
+
     state = @earlier[index][state]
+    prove if is_due { state == state_at(path, start + memory * (index - 1), 0) }
+    proof shifting_in(payload, state)
     payload = (payload <<% memory) | u64(state)
   }
 
+  proof signs_are_bits(after)
   (Block { payload, parity }, after)
 }

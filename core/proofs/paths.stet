@@ -423,3 +423,47 @@ proof fn the_lowest_is_best(past: Past, scores: Scores, best: State) {
 
   unfold model.is_best(past.taps, past.samples, bits)
 }
+
+// Each hop's origins lead from a survivor's state after it to its state before it.
+proof fn origins_lead_back(origins: [Origins], last: State) {
+  spec path = survivor(origins, last)
+  claim state_at(path, memory * origins.size, 0) == last
+  claim every hop, each in origins {
+    state_at(path, memory * hop, 0) == each[state_at(path, memory * hop + memory, 0)]
+  }
+
+  decreases origins.size
+
+  signs_fix_a_state(last, state_at(path, memory * origins.size, 0))
+  if origins.is_empty() { return }
+
+  (earlier, origin) = (origins[..origins.size - 1], origins[origins.size - 1][last])
+  shorter = survivor(earlier, origin)
+  origins_lead_back(earlier, origin)
+  prove path == shorter + bits_of(last)
+  prove every at in 0..shorter.size { model.sign_at(path, at) == model.sign_at(shorter, at) }
+  prove every at in 0..memory * earlier.size + 1 {
+    state_at(path, at, 0) == state_at(shorter, at, 0)
+  } by {
+    signs_fix_a_state(state_at(path, at, 0), state_at(shorter, at, 0))
+  }
+}
+
+// Whether a word has `count` of a path's bits, from `start` on, or as many as fit.
+spec fn holds(word: u64, path: [Bool], start: Int, count: Int) -> Bool {
+  every at in 0..min(count, 64) { has_bit(word, at) == (model.sign_at(path, start + at) > 0) }
+}
+
+proof fn signs_are_bits(state: State) {
+  claim every slot in 0..memory { model.is_set(state, slot) == (slot_sign(state, slot) > 0) }
+}
+
+proof fn shifting_in(word: u64, state: State) {
+  spec shifted = (word <<% memory) | u64(state)
+  claim every at in 0..memory { has_bit(shifted, at) == (slot_sign(state, at) > 0) }
+  claim every at in memory..64 { has_bit(shifted, at) == has_bit(word, at - memory) }
+  claim (state >> (memory - 1) == 1) == (slot_sign(state, memory - 1) > 0)
+
+  signs_are_bits(state)
+  prove every at in 0..memory { has_bit(shifted, at) == model.is_set(state, at) } by bits
+}
