@@ -57,7 +57,23 @@ fn Stage.is_sound(self) -> Bool { not (self is :training(training) and training.
 pub type Reader { frame: Frame, filled: Size, stage: Stage } where filled < block_bits
   claim @stage.is_sound()
 
+// How many samples the reader has taken, unless it has refused the strip.
+spec fn Reader.taken(self) -> Int { @stage.frames() * block_bits + @filled }
+
+spec fn Stage.frames(self) -> Int {
+  match self {
+    :training(training) => training.frames
+    :reading(detector) => layout.preamble_frames + detector.frames
+    :refused => layout.preamble_frames
+  }
+}
+
+// Each block's eight bytes are due 65 samples after its own 65, and the preamble has 325.
+spec fn bytes_due(samples: Int) -> Int { 8 * (max(samples - 325 - 65, 0) / 65) }
+
 pub fn Reader.new() -> Reader {
+  claim result.taken() == 0
+
   Reader { frame: [0; block_bits], filled: 0, stage: :training(Training.new()) }
 }
 
@@ -67,10 +83,33 @@ pub fn Reader.push(edit self, samples: [i16], edit output: Output) fails Problem
   claim identical(some(@progress(output, [])), settled((old self).progress(old output, samples)))
   claim fails == (@stage is :refused)
 
+  // Every block comes out after the same delay, and a refused strip gives out nothing.
+  claim if succeeds { @taken() == (old self).taken() + samples.size }
+  claim output.bytes.size
+    == old output.bytes.size + bytes_due(@taken()) - bytes_due((old self).taken())
+  claim if fails { output == old output }
+
+  // A strip can only be refused as its preamble ends, and then it stays refused.
+  claim if old @stage is :reading(_) or (old self).taken() + samples.size < 325 { succeeds }
+  claim if old @stage is :refused { fails }
+
   spec goal = settled(@progress(output, samples))
   var at: Size = 0
   while at < samples.size {
     invariant identical(settled(@progress(output, samples[at..])), goal)
+    invariant if @stage is :refused {
+      (old self).taken() + at >= 325
+    } else {
+      @taken() == (old self).taken() + at
+    }
+
+    invariant output.bytes.size
+      == old output.bytes.size + bytes_due(@taken()) - bytes_due((old self).taken())
+    invariant if @stage is not :reading(_) {
+      output == old output and old @stage is not :reading(_)
+    }
+
+    invariant if old @stage is :refused { @stage is :refused }
     decreases samples.size - at
 
     count = min(block_bits - @filled, samples.size - at)
@@ -90,6 +129,10 @@ pub fn Reader.push(edit self, samples: [i16], edit output: Output) fails Problem
 fn Stage.add(edit self, frame: Frame, edit output: Output) {
   proved require @is_sound()
   claim @is_sound()
+  claim if old self is :refused { self is :refused } else { @frames() == (old self).frames() + 1 }
+  claim if old self is :reading(_) { self is :reading(_) } else { output == old output }
+  claim output.bytes.size
+    == old output.bytes.size + if @frames() > layout.preamble_frames + 1 { 8 } else { 0 }
 
   if edit self is :reading(detector) {
     detector.add(frame, edit output)

@@ -56,6 +56,7 @@ pub fn Detector.new(training: Training) -> Detector {
 pub fn Detector.add(edit self, frame: Frame, edit output: Output) {
   claim @frames == old @frames + 1 and @scale == old @scale
   claim @trellis.samples() == (old self).trellis.samples() + @scale.apply(frame)
+  claim output.bytes.size == old output.bytes.size + 8 * min(old @frames, 1)
   claim if old @frames == 0 { output == old output and @before == old @before }
 
   // Every later frame lets out one block, as the best path has it, after the last as it went out.

@@ -29,7 +29,7 @@ pub data Pulse { taps: [F64; tap_count], offset: F64, noise: F64 }
 // Sums over the preamble's samples so far. Divided by `training_size`, `total` is the offset and
 // `correlations` are the taps that fit with the least squared error.
 pub type Training {
-  frames: Size = 0,
+  pub readonly frames: Size = 0,
   total: Sum = 0,
   squares: Int = 0,
   correlations: [Sum; tap_count] = [0; tap_count],
@@ -52,6 +52,7 @@ pub fn Training.is_complete(self) -> Bool { @frames == preamble_frames }
 
 pub fn Training.add(edit self, frame: Frame) {
   require not @is_complete()
+  claim @frames == old @frames + 1
 
   for i, sample in frame {
     invariant sums_fit(@total, @squares, @correlations, @frames * block_bits + i)
