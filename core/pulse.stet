@@ -1,6 +1,9 @@
 // Learns the pulse from the preamble, and scales samples to the range that the detector works in.
 
+part proofs/rounding
+
 import ./layout { block_bits, memory, preamble_bits, preamble_frames }
+import ./model
 
 pub const tap_count = memory + 1
 
@@ -101,6 +104,8 @@ type Shift = Int where 0 <= it <= max_shift
 
 // Multiplies by the largest factor at which the pulse fits, and rounds well.
 pub fn Training.scale(self) -> Scale {
+  claim result.total == @total and rounds_well(result.taps, @correlations, result.factor)
+
   for shift in 0..max_shift + 1 {
     for gain in reverse max_gain / 2 + 1..max_gain + 1 {
       factor = Factor { gain: i32(gain), shift }
@@ -117,14 +122,39 @@ pub fn Training.scale(self) -> Scale {
 // of its own level, and since levels differ by even numbers, it's no nearer to any other. Otherwise
 // a wrong reading of bits that repeat could gain a little on every sample, and win in the end.
 fn fitted(correlations: [Sum; tap_count], factor: Factor) -> Taps? {
+  claim if result is some(taps) { rounds_well(taps, correlations, factor) }
+
   var taps: [Tap; tap_count] = [0; tap_count], moved = 0
   for k, sum in correlations {
-    exact = sum * factor.gain
-    taps[k] = try Tap.of((exact + half(factor.shift)) >> factor.shift)
-    moved += (Int(taps[k]) * (1 << factor.shift) - exact).abs()
+    taps[k] = try Tap.of((sum * factor.gain + half(factor.shift)) >> factor.shift)
+  }
+
+  for k, sum in correlations {
+    invariant moved == rounding_error(taps, correlations, factor, k)
+
+    moved += (Int(taps[k]) * (1 << factor.shift) - sum * factor.gain).abs()
   }
 
   if 2 * moved < 3 << factor.shift { Taps.of(taps) } else { none }
+}
+
+spec fn rounds_well(taps: Taps, correlations: [Sum; tap_count], factor: Factor) -> Bool {
+  2 * rounding_error(taps, correlations, factor, tap_count) < 3 * (1 << factor.shift)
+}
+
+// How far the first `count` taps were moved in all, times `2^shift`.
+spec fn rounding_error(
+  taps: [Tap; tap_count],
+  correlations: [Sum; tap_count],
+  factor: Factor,
+  count: Int,
+) -> Int {
+  require count <= tap_count
+  decreases count
+
+  if count <= 0 { return 0 }
+  error = taps[count - 1] * (1 << factor.shift) - correlations[count - 1] * factor.gain
+  rounding_error(taps, correlations, factor, count - 1) + max(error, -error)
 }
 
 // Adding this before a shift makes it round to the nearest.
