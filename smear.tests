@@ -101,6 +101,22 @@ test "a strip with no preamble is refused from its last sample on" {
   expect output == Output {} and reader.pulse() is none
 }
 
+test "a reader refuses a preamble that's drowned in noise, and reports one that isn't" {
+  var reader = Reader.new(), output = Output {}
+  expect reader.push(
+    Channel.lorentzian(2.5, -2.0).read(layout.preamble),
+    edit output,
+  ) fails :no_preamble
+
+  channel = Channel { ..Channel.lorentzian(2.5, 2.0), offset: 3000.0 }
+  reader = Reader.new()
+  reader.push(channel.read(layout.preamble), edit output)
+  learned = reader.pulse() else panic("the preamble was found")
+  for k, tap in channel.taps { expect (learned.taps[k] - tap).abs() < channel.noise / 4.0 }
+  expect (learned.offset - channel.offset).abs() < channel.noise / 4.0
+  expect 0.85 < learned.noise / channel.noise < 1.15
+}
+
 test "a strip that's cut short is reported" {
   samples = Channel.lorentzian(2.5, 20.0).read(encode("12345678"))
   expect decode(samples[..each(0, 65, 324, 325, 326, 391, 454)]) fails :cut_short
@@ -112,6 +128,10 @@ test "any samples can follow a preamble" (samples: List<i16>) {
   for _ in 0..65 { reader.push(samples, edit output) }
   expect output.bytes.size == 8 * max(samples.size - 1, 0)
 }
+
+// README.md lists these, and their order settles ties.
+expect patterns.map(pattern => pattern.to_radix(2, 1)).join(" ")
+  == "1 11 101 111 1001 1111 10101 11011 11111"
 
 // Returns samples that lie between two readings of a strip, a little nearer to the one that has
 // these bits flipped. Places count from the end of the preamble.

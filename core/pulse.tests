@@ -124,6 +124,13 @@ test "samples are rounded to the nearest, and a tie goes up" {
   }
 }
 
+test "a scale is passed over only if rounding would move a level by one and a half" {
+  // At the largest scale that fits, 264 comes to 41.25, 315 to 49.22 and 328 to 51.25.
+  (last, expected) = each((315.0, [41, 41, 41, 41, 41, 49]), (328.0, [40, 40, 40, 40, 40, 50]))
+  scale = train(Channel { taps: List.filled(5, 264.0) + [last] }.read(layout.preamble)).scale()
+  expect scale.taps.map(tap => Int(tap)) == expected
+}
+
 test "a spike is clipped" {
   scale = train(Channel { taps: [1.0] }.read(layout.preamble)).scale()
   expect scale.apply([32_767; block_bits]) == [max_sample; block_bits]

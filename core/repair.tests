@@ -35,3 +35,17 @@ test "a bit is doubtful if the winner or a close rival flips it" (seed: Int) {
   scored = costs.score(taps, window)
   expect doubtful_bits(window.block, scored, choose_patch(window.block, scored)) == expected
 }
+
+test "a rival is close with up to an eighth more error, and no more" {
+  (passing, failing) = (Block.of(0), Block { payload: 0, parity: true })
+  beyond = each(i32(0), 1)
+  var table = Costs { error: 800, rows: [[9999; 65]; pattern_count] }
+  table.rows[1][10] = 100 + beyond
+  expect doubtful_bits(passing, table, none) == if beyond == 0 { 0b11 << 10 } else { 0 }
+
+  // The patch brings the error to 880, and the margin grows with it.
+  table.rows[0][0] = 80
+  table.rows[0][20] = 190 + beyond
+  expect doubtful_bits(failing, table, choose_patch(failing, table))
+    == if beyond == 0 { 1 | (1 << 20) } else { 1 }
+}
