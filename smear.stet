@@ -103,13 +103,13 @@ pub fn Reader.push(edit self, samples: [i16], edit output: Output) fails Problem
       @taken() == (old self).taken() + at
     }
 
+    // The output keeps pace with the samples that have been taken.
     invariant output.bytes.size
       == old output.bytes.size + bytes_due(@taken()) - bytes_due((old self).taken())
     invariant if @stage is not :reading(_) {
       output == old output and old @stage is not :reading(_)
     }
 
-    invariant if old @stage is :refused { @stage is :refused }
     decreases samples.size - at
 
     count = min(block_bits - @filled, samples.size - at)

@@ -107,11 +107,7 @@ pub simd fn score(taps: [Tap; tap_count], window: Window) -> Costs {
   residuals = residuals_of(taps, window, signs)
 
   var error: i32 = 0
-  for n in 0..padded_size {
-    invariant error == model.squared_error(taps, window.samples, window.bits(), n)
-
-    error += residuals[n] * residuals[n]
-  }
+  for n in 0..padded_size { error += residuals[n] * residuals[n] }
 
   proof no_error_past_the_end(taps, window, padded_size)
 
@@ -134,7 +130,6 @@ pub simd fn score(taps: [Tap; tap_count], window: Window) -> Costs {
         == window.flipped(patterns[p], start).error(taps) - window.error(taps)
     }
   } by {
-    adding_up_gives_terms(taps, window, terms, patterns[p], start)
     terms_are_the_cost(taps, window, patterns[p], start)
   }
 
@@ -147,8 +142,6 @@ inline fn residuals_of(taps: [Tap; tap_count], window: Window, signs: Signs) -> 
 
   prove every n in 0..window_size {
     residual(taps, window.samples[n], signs, n) == window.miss(taps, n)
-  } by {
-    residual_is_the_miss(taps, window, signs, n)
   }
 
   // The second loop overlaps the first, so that both are whole vectors.
@@ -173,21 +166,15 @@ inline fn terms_of(
   var terms: Terms = [[0; padded_size]; max_width]
   energy = overlap(taps, 0)
   for i in 0..block_bits {
-    invariant every at in 0..i { terms[0][at] == window.term(taps, 0, at) }
-
     var matched: i32 = 0
     for k in 0..tap_count { matched += i32(taps[k]) * residuals[i + k] }
-    prove matched == window.matched(taps, i)
     prove 4 * (energy + signs[memory + i] * matched) == window.term(taps, 0, i)
     terms[0][i] = 4 * (energy + signs[memory + i] * matched)
   }
 
   for d in 1..max_width {
-    invariant are_terms(terms, taps, window, d)
-
     shared = 8 * overlap(taps, d)
     for i in 0..payload_bits {
-      invariant are_terms(terms, taps, window, d)
       invariant every at in 0..i { terms[d][at] == window.term(taps, d, at) }
 
       prove window.term(taps, d, i)

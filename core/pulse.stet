@@ -58,6 +58,7 @@ pub fn Training.add(edit self, frame: Frame) {
   claim @frames == old @frames + 1
 
   for i, sample in frame {
+    // Each sum is bounded by the number of samples so far.
     invariant sums_fit(@total, @squares, @correlations, @frames * block_bits + i)
 
     at = @frames * block_bits + i

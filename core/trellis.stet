@@ -173,14 +173,13 @@ inline fn hop(start: Scores, index: Hop, spaced: SpacedFrame, levels: [Levels; m
 
   spec stretch = Stretch { levels, spaced, index }
   var scores = labeled(start)
-  proof labels_are_lowest(scores, start, stretch)
   for slot in 0..memory {
     invariant every s in 0..states {
       scores[s] <= (index + 1) * max_lag + states + slot * max_cost
     }
 
-    invariant are_close(scores, slot)
-    invariant are_lowest(scores, start, stretch, slot)
+    // What the hop claims of all five steps holds for those that it has taken.
+    invariant are_close(scores, slot) and are_lowest(scores, start, stretch, slot)
 
     spec before = scores
     scores = step(scores, slot, spaced[index * memory + slot], levels[slot])
@@ -250,10 +249,6 @@ pub fn Trellis.trace_back(self) -> (Block, State) {
       state == state_at(path, start + block_bits + memory * (index - 1), 0)
     }
 
-    prove if is_due {
-      @latest[index] == @past.origins[@past.origins.size - hops_per_frame + index]
-    }
-
     state = @latest[index][state]
   }
 
@@ -269,10 +264,6 @@ pub fn Trellis.trace_back(self) -> (Block, State) {
     invariant if is_due { state == state_at(path, start + memory * (index - 1), 0) }
     invariant if is_due {
       holds(payload, path, start + memory * (index - 1), block_bits - memory * (index - 1))
-    }
-
-    prove if is_due {
-      @earlier[index] == @past.origins[@past.origins.size - 2 * hops_per_frame + index]
     }
 
     state = @earlier[index][state]

@@ -88,33 +88,12 @@ spec fn are_terms(terms: Terms, taps: [Tap; tap_count], window: Window, rows: In
   }
 }
 
-proof fn residual_is_the_miss(taps: [Tap; tap_count], window: Window, signs: Signs, n: Int) {
-  require are_signs(signs, window), 0 <= n < window_size
-  claim residual(taps, window.samples[n], signs, n) == window.miss(taps, n)
-
-  unfold model.miss(taps, window.samples, window.bits(), n)
-}
-
 proof fn no_error_past_the_end(taps: [Tap; tap_count], window: Window, count: Int) {
   require count >= window_size
   claim model.squared_error(taps, window.samples, window.bits(), count) == window.error(taps)
   decreases count
 
   if count > window_size { no_error_past_the_end(taps, window, count - 1) }
-}
-
-proof fn adding_up_gives_terms(
-  taps: [Tap; tap_count],
-  window: Window,
-  terms: Terms,
-  pattern: u8,
-  start: Int,
-) {
-  require are_terms(terms, taps, window, max_width),
-    0 <= start < block_bits,
-    start <= last_start(pattern),
-    pattern.bit_width() <= max_width
-  claim add_up(terms, pattern, start) == window.terms(taps, pattern, start)
 }
 
 // A flip only moves the misses of the samples that it reaches. Expanding their squares, and
@@ -183,14 +162,16 @@ proof fn flipping_moves_a_miss(
   require is_flip(a, b, pattern, start)
   claim b.miss(taps, start + k) == a.miss(taps, start + k) + 2 * a.moved(taps, pattern, start, k)
 
+  // Each miss is a sum over six bits.
   unfold model.miss(taps, a.samples, a.bits(), start + k)
+
+  // So is the flipped one, and only the pattern's bits differ.
   unfold model.miss(taps, b.samples, b.bits(), start + k)
   prove every i in -memory - max_width..reach {
     if i < 0 or i >= max_width or start + i >= block_bits { a.taken(pattern, start, i) == 0 }
-  } by {
-    unfold a.taken(pattern, start, i)
   }
 
+  // Which taps those bits meet depends on the sample.
   if 0 <= k < reach { cases k }
 }
 

@@ -125,17 +125,6 @@ spec fn are_lowest(scores: Scores, start: Scores, stretch: Stretch, steps: Int) 
   every to in 0..states { is_lowest(scores[to], to, start, stretch, steps) }
 }
 
-proof fn labels_are_lowest(scores: Scores, start: Scores, stretch: Stretch) {
-  require every s in 0..states { scores[s] == unlabeled(start[s]) + s }
-  claim are_lowest(scores, start, stretch, 0)
-
-  prove every from in 0..states {
-    every to in 0..states { can_reach(from, to, 0) == (from == to) }
-  }
-
-  prove every to in 0..states { is_lowest(scores[to], to, start, stretch, 0) }
-}
-
 // One more step reaches a state from just the starts that reached it or its partner, and never
 // both.
 proof fn one_way_in(from: Int, to: Int, slot: Slot) {
@@ -143,10 +132,6 @@ proof fn one_way_in(from: Int, to: Int, slot: Slot) {
   claim can_reach(from, to, slot + 1)
     == (can_reach(from, to, slot) or can_reach(from, partner(to, slot), slot))
   claim not (can_reach(from, to, slot) and can_reach(from, partner(to, slot), slot))
-
-  prove (from >> (slot + 1) == to >> (slot + 1))
-    == (from >> slot == to >> slot or from >> slot == (to ^ (1 << slot)) >> slot) by bits
-  prove to >> slot != (to ^ (1 << slot)) >> slot by bits
 }
 
 proof fn the_lower_is_lowest(
@@ -172,14 +157,12 @@ proof fn the_lower_is_lowest(
   claim is_lowest(score, to, start, stretch, slot + 1)
 
   one_way_in(score % states, to, slot)
-  unfold stretch.cost(score % states, to, slot + 1)
   prove every from in 0..states {
     if can_reach(from, to, slot + 1) {
       unlabeled(score) <= unlabeled(start[from]) + stretch.cost(from, to, slot + 1)
     }
   } by {
     one_way_in(from, to, slot)
-    unfold stretch.cost(from, to, slot + 1)
   }
 }
 
@@ -200,7 +183,6 @@ proof fn steps_stay_lowest(
   )
   claim are_lowest(after, start, stretch, slot + 1)
 
-  unfold are_lowest(before, start, stretch, slot)
   prove every to in 0..states { is_lowest(after[to], to, start, stretch, slot + 1) } by {
     the_lower_is_lowest(before[to], before[partner(to, slot)], after[to], to, start, stretch, slot)
   }

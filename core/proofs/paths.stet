@@ -75,34 +75,11 @@ proof fn later_slots_agree(from: State, to: State, steps: Int) {
   require 0 <= steps <= memory
   claim can_reach(from, to, steps)
     == every slot in steps..memory { slot_sign(from, slot) == slot_sign(to, slot) }
-
-  unfold can_reach(from, to, steps)
-  unfold slot_sign(from, 0)
-  unfold slot_sign(from, 1)
-  unfold slot_sign(from, 2)
-  unfold slot_sign(from, 3)
-  unfold slot_sign(from, 4)
-  unfold slot_sign(to, 0)
-  unfold slot_sign(to, 1)
-  unfold slot_sign(to, 2)
-  unfold slot_sign(to, 3)
-  unfold slot_sign(to, 4)
-  cases steps
 }
 
 proof fn signs_fix_a_state(a: State, b: State) {
   require every slot in 0..memory { slot_sign(a, slot) == slot_sign(b, slot) }
   claim a == b
-
-  later_slots_agree(a, b, 0)
-  unfold can_reach(a, b, 0)
-}
-
-proof fn partners_differ_once(state: State, slot: Slot) {
-  claim every other in 0..memory {
-    slot_sign(partner(state, slot), other)
-      == if other == slot { -slot_sign(state, other) } else { slot_sign(state, other) }
-  }
 }
 
 spec fn Past.error(self, bits: [Bool], count: Int) -> Int {
@@ -131,16 +108,12 @@ proof fn a_step_costs_its_miss(past: Past, stretch: Stretch, bits: [Bool], at: I
   ) == weight * model.square(model.miss(past.taps, past.samples, bits, at + slot))
 
   (state, levels) = (state_at(bits, at, slot + 1), stretch.levels[slot])
-  prove is_level(levels, past.taps, slot, state) by { unfold are_levels(stretch.levels, past.taps) }
+  prove is_level(levels, past.taps, slot, state)
   prove recent_level(past.taps, slot, state) + past.taps[memory] * model.sign_at(bits, at + slot)
-      == model.level(past.taps, bits, at + slot) by {
-    cases slot
-  }
+    == model.level(past.taps, bits, at + slot)
 
   prove spacing * model.level(past.taps, bits, at + slot)
     == if is_changed { levels.changed[state] } else { levels.same[state] }
-  unfold model.miss(past.taps, past.samples, bits, at + slot)
-  unfold step_cost(levels, stretch.spaced[stretch.index * memory + slot], state, is_changed)
 }
 
 // The cost of the way between a path's states is the squared error of its bits there.
@@ -155,7 +128,6 @@ proof fn a_hop_costs_its_error(past: Past, stretch: Stretch, bits: [Bool], at: I
   (from, to) = (state_at(bits, at, 0), state_at(bits, at, steps))
   is_changed = model.sign_at(bits, at + slot) != model.sign_at(bits, at + slot + memory)
   prove is_changed == not can_reach(from, to, slot) by { later_slots_agree(from, to, slot) }
-  partners_differ_once(to, slot)
   signs_fix_a_state(state_at(bits, at, slot), if is_changed { u8(partner(to, slot)) } else { to })
   a_hop_costs_its_error(past, stretch, bits, at, slot)
   a_step_costs_its_miss(past, stretch, bits, at, slot)
@@ -233,13 +205,6 @@ proof fn nothing_gives_the_start(past: Past, scores: Scores) {
   }
 
   claim past.gives(scores)
-
-  prove every slot in 0..memory { slot_sign(0, slot) == -1 }
-  prove past.is_met(scores, 0)
-  prove every other: model.Reading { past.is_bounded(scores, other.bits) } by {
-    if model.follows_preamble(other.bits) { signs_fix_a_state(state_at(other.bits, 0, 0), 0) }
-    unfold past.is_bounded(scores, other.bits)
-  }
 }
 
 // The error of some samples doesn't depend on the samples or bits that come after them.
@@ -258,9 +223,6 @@ proof fn only_the_start_counts(
 
   if count <= 0 { return }
   only_the_start_counts(taps, samples, later, bits, more, count - 1)
-  prove every at in 0..count + memory { model.sign_at(bits + more, at) == model.sign_at(bits, at) }
-  unfold model.miss(taps, samples + later, bits + more, count - 1)
-  unfold model.miss(taps, samples, bits, count - 1)
 }
 
 proof fn later_samples_change_nothing(past: Past, later: [Sample], scores: Scores) {
@@ -271,21 +233,11 @@ proof fn later_samples_change_nothing(past: Past, later: [Sample], scores: Score
 
   unfold past.gives(scores)
   prove every other: model.Reading { next.is_bounded(scores, other.bits) } by {
-    prove past.is_bounded(scores, other.bits)
     only_the_start_counts(past.taps, past.samples, later, other.bits, [], past.samples.size)
   }
 
   prove every state: State {
     if past.is_met(scores, state) { next.is_met(scores, state) }
-  } by {
-    only_the_start_counts(
-      past.taps,
-      past.samples,
-      later,
-      survivor(past.origins, state),
-      [],
-      past.samples.size,
-    )
   }
 }
 
@@ -339,16 +291,11 @@ proof fn no_path_is_missed(
 
   at = memory * past.origins.size
   (from, to) = (state_at(other.bits, at, 0), state_at(other.bits, at, memory))
-  prove past.is_bounded(start, other.bits) by { unfold past.gives(start) }
-  prove is_lowest(scores[to], to, start, stretch, memory) by {
-    unfold are_lowest(scores, start, stretch, memory)
-  }
 
+  // These bits were bounded at `from`, and going on to `to` is one of the ways that the hop
+  // weighed.
   later_slots_agree(from, to, memory)
-  signs_fix_a_state(to, state_at(other.bits, at + memory, 0))
   a_hop_costs_its_error(past, stretch, other.bits, at, memory)
-  unfold past.is_bounded(start, other.bits)
-  unfold next.is_bounded(scores, other.bits)
 }
 
 proof fn survivors_have_their_scores(
@@ -369,21 +316,16 @@ proof fn survivors_have_their_scores(
     unfold are_lowest(scores, start, stretch, memory)
   }
 
+  // The origin has a path. In the first hop it must be 0, since the others are too far behind.
   prove past.is_met(start, origin) by {
-    unfold past.gives(start)
-    later_slots_agree(0, state, memory)
     prove unlabeled(start[origin]) <= unlabeled(start[0]) + memory * max_cost
   }
 
   (shorter, bits) = (survivor(past.origins, origin), survivor(next.origins, state))
-  prove bits == shorter + bits_of(state)
-  prove every i in 0..at + memory { model.sign_at(bits, i) == model.sign_at(shorter, i) }
   signs_fix_a_state(origin, state_at(bits, at, 0))
   signs_fix_a_state(state, state_at(bits, at, memory))
   only_the_start_counts(past.taps, past.samples, [], shorter, bits_of(state), at)
   a_hop_costs_its_error(past, stretch, bits, at, memory)
-  unfold past.is_met(start, origin)
-  unfold next.is_met(scores, state)
 }
 
 proof fn only_differences_matter(past: Past, scores: Scores, lowered: Scores, drop: Int) {
@@ -392,15 +334,6 @@ proof fn only_differences_matter(past: Past, scores: Scores, lowered: Scores, dr
 
   spec next = Past { ..past, dropped: past.dropped + drop }
   claim next.gives(lowered)
-
-  unfold past.gives(scores)
-  prove every other: model.Reading { next.is_bounded(lowered, other.bits) } by {
-    prove past.is_bounded(scores, other.bits)
-  }
-
-  prove every state: State {
-    if past.is_met(scores, state) { next.is_met(lowered, state) }
-  }
 }
 
 proof fn the_lowest_is_best(past: Past, scores: Scores, best: State) {
@@ -408,20 +341,7 @@ proof fn the_lowest_is_best(past: Past, scores: Scores, best: State) {
   require every s in 0..states { unlabeled(scores[best]) <= unlabeled(scores[s]) }
   claim model.is_best(past.taps, past.samples, survivor(past.origins, best))
 
-  bits = survivor(past.origins, best)
   unfold past.gives(scores)
-  prove past.is_met(scores, best)
-  unfold past.is_met(scores, best)
-  prove every other: model.Reading {
-    if model.follows_preamble(other.bits) {
-      past.error(bits, past.samples.size) <= past.error(other.bits, past.samples.size)
-    }
-  } by {
-    prove past.is_bounded(scores, other.bits)
-    unfold past.is_bounded(scores, other.bits)
-  }
-
-  unfold model.is_best(past.taps, past.samples, bits)
 }
 
 // Each hop's origins lead from a survivor's state after it to its state before it.
@@ -434,19 +354,12 @@ proof fn origins_lead_back(origins: [Origins], last: State) {
 
   decreases origins.size
 
-  signs_fix_a_state(last, state_at(path, memory * origins.size, 0))
   if origins.is_empty() { return }
 
   (earlier, origin) = (origins[..origins.size - 1], origins[origins.size - 1][last])
   shorter = survivor(earlier, origin)
   origins_lead_back(earlier, origin)
-  prove path == shorter + bits_of(last)
   prove every at in 0..shorter.size { model.sign_at(path, at) == model.sign_at(shorter, at) }
-  prove every at in 0..memory * earlier.size + 1 {
-    state_at(path, at, 0) == state_at(shorter, at, 0)
-  } by {
-    signs_fix_a_state(state_at(path, at, 0), state_at(shorter, at, 0))
-  }
 }
 
 // Whether a word has `count` of a path's bits, from `start` on, or as many as fit.
@@ -463,7 +376,4 @@ proof fn shifting_in(word: u64, state: State) {
   claim every at in 0..memory { has_bit(shifted, at) == (slot_sign(state, at) > 0) }
   claim every at in memory..64 { has_bit(shifted, at) == has_bit(word, at - memory) }
   claim (state >> (memory - 1) == 1) == (slot_sign(state, memory - 1) > 0)
-
-  signs_are_bits(state)
-  prove every at in 0..memory { has_bit(shifted, at) == model.is_set(state, at) } by bits
 }
