@@ -23,11 +23,13 @@
 5. A patch is always the cheapest listed pattern that restores parity.
 6. Splitting the samples among calls never changes the output.
 7. Every block comes out after the same delay, and the reader's memory never grows.
+8. A strip that's written today reads tomorrow, so the preamble, the scrambler, the blocks' layout and
+   the postamble never change.
 
 ## Other rules
 - A preamble is refused unless the pulse that fits it explains more than half of its samples' variance.
   The reader then gives out nothing, and every later `push` or `finish` fails.
-- Errors and costs are measured on scaled samples. The scale is the largest, in steps of at most 3%,
+- Errors and costs are measured on scaled samples. The scale is the largest, in steps of up to 3%,
   at which the pulse swings no further than 256, and rounding its taps moves no level by 1.5 or more.
   Samples are rounded to the nearest, with a tie going up, and clipped at 512 either side of the offset.
 - A pattern's cost is what it adds to the squared error of the 70 samples that the block's bits reach.

@@ -71,19 +71,35 @@ not patched. One core of an AMD EPYC reads about 180 million samples a second, o
 AVX-512. A run of 4.5 billion samples stayed at 1 MB of memory for the whole process.
 
 ## What's proved
+Squared error is measured on scaled samples, against the scaled pulse. core/model.stet defines it.
+
 - Path scores never overflow, however long the strip runs and whatever the samples are.
 - No index or sum in the reader or the writer goes out of range, apart from the count of blocks, at
-  2^56. That the learned pulse fits the detector's range is checked on each strip.
+  2^56. That some scale fits the learned pulse is checked on each strip.
+- Each block is read from a path that has the least squared error over all the samples after the
+  preamble, up to the one that lets it out. That holds for any pulse, however far along the strip.
+  Later samples may favor another path, but the block has gone by then.
 - A block that the detector finds with good parity goes out unchanged, with no patch.
 - Any other block gets one patch, which restores its parity. No listed pattern inside the block that
-  would also restore it has a lower cost. That the costs are the true changes in squared error is only
-  tested.
+  would also restore it leaves less squared error in the 70 samples that the block reaches. Picking out
+  the last five bits of the block before it, which reach those samples too, is only tested.
+- Scaled samples are rounded to the nearest, or clipped. A sample that the learned pulse predicts
+  exactly is never scaled to be nearer to what other bits predict. That a clean strip reads back is
+  only tested, since it also takes exact learning, and that no other path ties.
+- A block's doubtful bits are given their places on the strip, in order. Choosing them is only tested.
+- Every block comes out after exactly the delay. A strip isn't refused before its preamble's last
+  sample or after it has been accepted, and a refused one gives out nothing.
 - Splitting the samples among calls never changes the output, or whether the strip is refused.
 
+The claims about blocks start at the detector. That the reader hands it the strip's own samples is only
+tested.
+
 ## What's only tested
-- The learned pulse is exact for a clean preamble, and close for a noisy one.
-- The detector's bits start a path with the least error, as a textbook Viterbi algorithm finds it.
-- Costs, patches and doubtful bits match a plain version that tries every pattern.
-- Clean strips read back through any pulse, each block comes out after exactly the delay, and the
-  reader recovers after a stretch of garbage.
+- A strip's bits are the same as those of an archived one, which still reads back. The scrambler's keys
+  are pinned out to the last block that a strip can have.
+- The learned pulse is exact for a clean preamble, and close for a noisy one. A preamble is refused at
+  exactly half of the variance, and accepted just above it.
+- Doubtful bits, and which patch wins a tie, match a plain version that tries every pattern.
+- Clean strips read back through any pulse, and the reader recovers after a stretch of garbage.
+- `finish` reports a strip that's cut short.
 - The reader's memory is fixed, since its type holds nothing on the heap.
