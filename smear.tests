@@ -122,6 +122,13 @@ test "a strip that's cut short is reported" {
   expect decode(samples[..each(0, 65, 324, 325, 326, 391, 454)]) fails :cut_short
 }
 
+test "a strip is reported if its writer never finished" {
+  var bits = List<Bool>()
+  var strip = Writer.start(edit bits)
+  strip.write("The last block never comes back.", edit bits)
+  expect decode(Channel.lorentzian(2.5, 20.0).read(bits)) fails :cut_short
+}
+
 test "any samples can follow a preamble" (samples: List<i16>) {
   var reader = Reader.new(), output = Output {}
   reader.push(Channel.gaussian(1.0, 20.0).read(layout.preamble), edit output)
