@@ -129,6 +129,33 @@ test "a strip is reported if its writer never finished" {
   expect decode(Channel.lorentzian(2.5, 20.0).read(bits)) fails :cut_short
 }
 
+fn can_finish(reader: Reader) -> Bool {
+  reader.finish() catch _ { return false }
+  true
+}
+
+// Stopping sooner loses bytes, and going on over blank tape or noise adds some that nobody wrote.
+test "a reader can finish at a strip's last sample, and at no other" (
+  bytes: List<u8>,
+  taps: [SmallTap; 6],
+  offset: SmallTap,
+  seed: Int,
+) {
+  if taps.all(tap => tap == 0) { return }  // This head has no preamble to find.
+
+  signal = F64(taps.sum(tap => tap * tap)).sqrt()
+  noise = each(0.0, signal / 8.0)
+  channel = Channel { taps: taps.map(tap => F64(tap)), offset: F64(offset), noise }
+  strip = channel.read(encode(bytes), seed)
+  beyond = Channel { ..channel, taps: [], noise: each(noise, signal) }.read([false; 200], seed)
+
+  var reader = Reader.new(), output = Output {}
+  for at, sample in strip + beyond {
+    reader.push([sample], edit output)
+    expect can_finish(reader) == (at + 1 == strip.size)
+  }
+}
+
 test "any samples can follow a preamble" (samples: List<i16>) {
   var reader = Reader.new(), output = Output {}
   reader.push(Channel.gaussian(1.0, 20.0).read(layout.preamble), edit output)
