@@ -2,8 +2,9 @@
 
 ## Open questions about the spec
 - **What's the strip's layout?** The spec gives none, so this package defines one (README.md), and has
-  a writer for it. The strip doesn't record its length. So the last block's padding reads back as
-  zeros, and a strip that's cut exactly between two blocks looks whole, but lacks its last block.
+  a writer for it. The strip doesn't record its length, so the last block's padding reads back as
+  zeros. Only the postamble marks the end, so a strip whose postamble is destroyed counts as cut
+  short, and a cut just after data that's written like the postamble looks whole.
 - **What makes a position doubtful?** Here it's a bit that the patch flips, or that a listed pattern
   with good parity would flip for at most an eighth more squared error. A mistake that no listed
   pattern describes, such as a dropout that looks like a run of equal bits, may not be flagged.
@@ -25,6 +26,7 @@
 7. Every block comes out after the same delay, and the reader's memory never grows.
 8. A strip that's written today reads tomorrow, so the preamble, the scrambler, the blocks' layout and
    the postamble never change.
+9. A reader finishes only where the strip ends, as far as its samples can tell.
 
 ## Other rules
 - A preamble is refused unless the pulse that fits it explains more than half of its samples' variance.
@@ -36,4 +38,6 @@
   The block before it counts as it went out, with its patch.
 - If patches tie, the pattern that's listed first wins, and then the earliest start.
 - A parity bit has no position, so a patch of that bit alone shows only in `patches`.
-- The reader doesn't recognize the postamble. Samples that follow it are read as more blocks.
+- The last 65 samples count as the postamble if at most 10 of its first 60 bits are misread, or if it
+  leaves the last 60 of them with at most three times the preamble's noise power.
+- Only `finish` looks for the postamble. If samples follow it, `push` reads it and them as more blocks.

@@ -32,7 +32,7 @@ fn main() {
 | `Writer.start`, `write`, `finish` | The same, a piece at a time |
 | `decode(samples)` | Reads a whole strip, and returns its `Output` |
 | `reader.push(samples, edit output)` | Takes any number of `i16` samples, and adds the blocks that are due to `output`. It fails with `:no_preamble` if the strip doesn't start with one. |
-| `reader.finish()` | Fails with `:cut_short` unless the samples stopped at the end of a block |
+| `reader.finish()` | Fails with `:cut_short` unless the samples stopped at the end of the postamble. What was given out stays in `output`, while `decode` returns nothing. |
 | `reader.pulse()` | Returns the taps, offset and noise that were learned |
 
 An `Output` has `bytes`, `doubtful` and `patches`. Doubtful position `p` is bit `p % 8` of the strip's
@@ -49,7 +49,7 @@ demo/main.stet shows a learned pulse and a patch. Build it with `stet build demo
 |-|-|
 | Preamble | 325 known bits |
 | Each block | 8 scrambled bytes, lowest bit first, and a bit that makes the number of ones even |
-| Postamble | 65 bits, which push the last block out |
+| Postamble | 65 known bits, which push the last block out and mark the end |
 
 A block comes out exactly 65 samples after the sample of its parity bit. The listed patterns are 1,
 11, 101, 111, 1001, 1111, 10101, 11011 and 11111. Those with an odd number of ones can restore parity,
@@ -101,5 +101,6 @@ tested.
   exactly half of the variance, and accepted just above it.
 - Doubtful bits, and which patch wins a tie, match a plain version that tries every pattern.
 - Clean strips read back through any pulse, and the reader recovers after a stretch of garbage.
-- `finish` reports a strip that's cut short.
+- `finish` reports a strip that's cut short, or that other samples follow. It goes by what the
+  postamble's samples look like, so below about 7 dB it can miss a cut between two blocks.
 - The reader's memory is fixed, since its type holds nothing on the heap.

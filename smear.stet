@@ -144,12 +144,12 @@ fn Stage.add(edit self, frame: Frame, edit output: Output) {
   }
 }
 
-// Checks that the samples stopped at the end of a block. There's nothing to flush, since the
-// postamble has already pushed the last block out.
+// Checks that the samples stopped at the end of the postamble. There's nothing to flush, since that
+// has already pushed the last block out.
 pub fn Reader.finish(self) fails Problem {
   match @stage {
     :training(_) => fail :cut_short
-    :reading(detector) => if detector.frames == 0 or @filled > 0 { fail :cut_short }
+    :reading(detector) => if @filled > 0 or not detector.is_at_end() { fail :cut_short }
     :refused => fail :no_preamble
   }
 }

@@ -156,6 +156,30 @@ test "a reader can finish at a strip's last sample, and at no other" (
   }
 }
 
+test "a whole strip is accepted in noise so loud that much of it is misread" (seed: Int) {
+  channel = each(Channel.lorentzian(2.5, 3.0), Channel.gaussian(1.0, 3.0))
+  expect decode(channel.read(encode(random_bytes(16, seed)), seed)).bytes.size == 16
+}
+
+test "a cut is reported even in loud noise" {
+  channel = each(Channel.lorentzian(2.5, 6.0), Channel.gaussian(1.0, 6.0))
+  samples = channel.read(encode(random_bytes(160, 8)))
+  expect decode(samples[..325 + 65 * each(1..=20)]) fails :cut_short
+}
+
+test "a whole strip is accepted in spite of a spike or drift in its postamble" {
+  bytes = random_bytes(16, 9)
+  var samples = Channel.lorentzian(2.5, 30.0).read(encode(bytes))
+  (gain, offset, spike) = each((1.0, 0.0, 20_000), (0.7, 0.0, 0), (1.5, 0.0, 0), (1.0, 3000.0, 0))
+  end = samples.size
+  for n in end - 55..end {
+    samples[n] = i16((F64(samples[n]) * gain + offset).to_int_clamped(-32_768, 32_767))
+  }
+
+  samples[end - 30] += i16(spike)
+  expect decode(samples).bytes == bytes
+}
+
 test "any samples can follow a preamble" (samples: List<i16>) {
   var reader = Reader.new(), output = Output {}
   reader.push(Channel.gaussian(1.0, 20.0).read(layout.preamble), edit output)

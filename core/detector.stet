@@ -2,6 +2,7 @@
 
 import masks
 import ./costs { Window, window_size }
+import ./ending
 import ./layout { Block, block_bits, memory, payload_bits }
 import ./model
 import ./pulse { Frame, Pulse, Sample, Scale, Tap, Training, tap_count }
@@ -82,6 +83,13 @@ pub fn Detector.add(edit self, frame: Frame, edit output: Output) {
 
   @held = samples
   @frames += 1
+}
+
+// Whether the latest frame is the postamble, so that every block has come out.
+pub fn Detector.is_at_end(self) -> Bool {
+  if @frames == 0 { return false }
+  ending.reads_as_postamble(@trellis.latest_bits())
+    or ending.fits_postamble(@scale.taps, @pulse.noise * @scale.ratio(), @held)
 }
 
 // Gives out a block, patched if it needs to be, and returns it as it went out.

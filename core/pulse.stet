@@ -175,6 +175,9 @@ spec fn Scale.gives(self, sample: i16, scaled: Sample) -> Bool {
     or (scaled == -max_sample and exact < -max_sample << shift)
 }
 
+// What `apply` multiplies a sample by, once the offset is taken away.
+pub fn Scale.ratio(self) -> F64 { F64(training_size * @factor.gain) / F64(1 << @factor.shift) }
+
 pub simd fn Scale.apply(self, frame: Frame) -> [Sample; block_bits] {
   claim every i in 0..block_bits { @gives(frame[i], result[i]) }
 

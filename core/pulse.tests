@@ -109,7 +109,7 @@ test "a clean sample is scaled to within one of its level, whatever the pulse" (
 test "samples are rounded to the nearest, and a tie goes up" {
   // Each step of a scaled sample is 6.4 of the head's.
   scale = train(Channel { taps: [1000.0, 638.0], offset: 100.0 }.read(layout.preamble)).scale()
-  expect scale.taps == [156, 100, 0, 0, 0, 0]
+  expect scale.taps == [156, 100, 0, 0, 0, 0] and scale.ratio() == 1.0 / 6.4
   for (sample, scaled) in [
     (3, 0),
     (4, 1),

@@ -275,3 +275,28 @@ pub fn Trellis.trace_back(self) -> (Block, State) {
   proof signs_are_bits(after)
   (Block { payload, parity }, after)
 }
+
+// Returns what the best path holds in the latest frame, apart from its last five bits.
+pub fn Trellis.latest_bits(self) -> u64 {
+  spec path = @best_path()
+  spec start = @samples().size - block_bits + memory
+  claim if start >= memory { holds(result, path, start, block_bits - memory) }
+
+  spec has_frame = start >= memory
+  proof origins_lead_back(@past.origins, @best)
+
+  var state = @best, bits: u64 = 0
+  for index in reverse 1..hops_per_frame {
+    invariant if has_frame { state == state_at(path, start + memory * (index - 1), 0) }
+    invariant if has_frame {
+      holds(bits, path, start + memory * (index - 1), block_bits - memory * index)
+    }
+
+    state = @latest[index][state]
+    prove if has_frame { state == state_at(path, start + memory * (index - 1), 0) }
+    proof shifting_in(bits, state)
+    bits = (bits <<% memory) | u64(state)
+  }
+
+  bits
+}

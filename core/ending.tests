@@ -1,0 +1,21 @@
+test "ten of the postamble's first 60 bits may be misread, and no more" {
+  (count, start) = (each(10, 11), each(0, 49))
+  misread = ((u64(1) << count) - 1) << start
+  unseen = each(u64(0), u64(0xf) << 60)
+  expect reads_as_postamble(postamble.payload ^ misread ^ unseen) == (count == 10)
+}
+
+test "the postamble may leave three times the preamble's noise power, and no more" {
+  // The first five samples hold a spike, since they mustn't count.
+  var samples: [Sample; block_bits] = [512; block_bits]
+  for n in 5..65 {
+    (newest, oldest) = (postamble.bit(n), postamble.bit(n - 5))
+    samples[n] = (if newest { 100 } else { -100 }) + (if oldest { -40 } else { 40 })
+  }
+
+  // These misses have a mean square of 300, or a little more.
+  beyond = each(i16(0), 1)
+  samples[5] += 120
+  samples[64] -= 60 + beyond
+  expect fits_postamble([100, 0, 0, 0, 0, -40], 10.0, samples) == (beyond == 0)
+}
