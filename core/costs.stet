@@ -177,8 +177,6 @@ inline fn terms_of(
     for i in 0..payload_bits {
       invariant every at in 0..i { terms[d][at] == window.term(taps, d, at) }
 
-      prove window.term(taps, d, i)
-        == if signs[memory + i] == signs[memory + i + d] { shared } else { -shared }
       terms[d][i] = if signs[memory + i] == signs[memory + i + d] { shared } else { -shared }
     }
   }

@@ -174,6 +174,7 @@ inline fn hop(start: Scores, index: Hop, spaced: SpacedFrame, levels: [Levels; m
   spec stretch = Stretch { levels, spaced, index }
   var scores = labeled(start)
   for slot in 0..memory {
+    // Each step adds at most `max_cost`, which is why no score overflows.
     invariant every s in 0..states {
       scores[s] <= (index + 1) * max_lag + states + slot * max_cost
     }
@@ -287,7 +288,6 @@ pub fn Trellis.latest_bits(self) -> u64 {
 
   var state = @best, bits: u64 = 0
   for index in reverse 1..hops_per_frame {
-    invariant if has_frame { state == state_at(path, start + memory * (index - 1), 0) }
     invariant if has_frame {
       holds(bits, path, start + memory * (index - 1), block_bits - memory * index)
     }

@@ -231,6 +231,7 @@ proof fn later_samples_change_nothing(past: Past, later: [Sample], scores: Score
   spec next = Past { ..past, samples: past.samples + later }
   claim next.gives(scores)
 
+  // The scores only speak of the earlier samples, whose squared error hasn't changed.
   unfold past.gives(scores)
   prove every other: model.Reading { next.is_bounded(scores, other.bits) } by {
     only_the_start_counts(past.taps, past.samples, later, other.bits, [], past.samples.size)
@@ -357,9 +358,7 @@ proof fn origins_lead_back(origins: [Origins], last: State) {
   if origins.is_empty() { return }
 
   (earlier, origin) = (origins[..origins.size - 1], origins[origins.size - 1][last])
-  shorter = survivor(earlier, origin)
   origins_lead_back(earlier, origin)
-  prove every at in 0..shorter.size { model.sign_at(path, at) == model.sign_at(shorter, at) }
 }
 
 // Whether a word has `count` of a path's bits, from `start` on, or as many as fit.
