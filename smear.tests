@@ -167,6 +167,10 @@ test "a cut is reported even in loud noise" {
   expect decode(samples[..325 + 65 * each(1..=20)]) fails :cut_short
 }
 
+test "a preamble alone is never a whole strip, however loud the noise" {
+  expect decode(Channel.lorentzian(2.5, 2.0).read(layout.preamble)) fails :cut_short
+}
+
 test "a whole strip is accepted in spite of a spike or drift in its postamble" {
   bytes = random_bytes(16, 9)
   var samples = Channel.lorentzian(2.5, 30.0).read(encode(bytes))
