@@ -7,17 +7,26 @@
   short, and a cut just after data that's written like the postamble looks whole.
 - **What makes a position doubtful?** Here it's a bit that the patch flips, or that a listed pattern
   with good parity would flip for at most an eighth more squared error. A mistake that no listed
-  pattern describes, such as a dropout that looks like a run of equal bits, may not be flagged.
+  pattern describes may not be flagged. In a dropout of 100 blocks at 20 dB, over 80% of the wrong bits
+  weren't, and 21 blocks (Lorentzian) or 48 (Gaussian) had no doubt or patch at all. The reader could
+  instead doubt all of a block whose samples are much too quiet, or fit much worse than the preamble's.
 - **May a pattern cross from one block to the next?** Here it may not, since that could change a
-  block whose parity passes. A mistake that does cross is often patched in the wrong place.
+  block whose parity passes. A mistake that does cross is often patched in the wrong place. On three
+  of README.md's channels, the seven bits around each boundary held 24% to 37% of the unflagged
+  mistakes. Crossing patterns could be scored just to doubt bits, which would change no block.
 - **Should the strip have a run-length code?** The spec only allows for a parity bit, so the bytes are
   just scrambled. Data that copies the scrambler's key for hundreds of bits is written as one long
-  run. With noise, a head that only sees changes can then read much of that run inverted.
+  run. With noise, a head that only sees changes can then read much of that run inverted, even at
+  20 dB. With a weak head, just rounding its samples to whole numbers can be noise enough. A code
+  would change the format.
 - **Should the reader search for the preamble, or follow drift?** Here it does neither. The samples
-  have to start at the preamble, one for each bit, and the pulse is learned once.
+  have to start at the preamble, one for each bit, and the pulse is learned once. Starting two samples
+  off is accepted, and can misread 5% of the bits. If a sample is lost, all that follows is wrong, with
+  few doubts. `finish` then fails, unless the number lost is a multiple of 65.
 
 ## Rules that must always hold
-1. A clean strip reads back as the bytes that were written.
+1. A clean strip, whose samples are exactly what some pulse predicts, reads back as the bytes that were
+   written.
 2. The bits that the detector picks are the ones that best explain the samples it has seen.
 3. Path scores never overflow, however long the strip runs and whatever its samples are.
 4. A block whose parity passes is never patched.

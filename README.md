@@ -37,10 +37,14 @@ fn main() {
 
 An `Output` has `bytes`, `doubtful` and `patches`. Doubtful position `p` is bit `p % 8` of the strip's
 byte `p / 8`. It's a bit that was patched, or that a listed pattern almost as plausible would flip,
-which makes it a good erasure hint for an outer code.
+which makes it a good erasure hint for an outer code. It isn't a check that the rest are right. A
+dropout, or a lost sample, can spoil whole blocks and leave no doubtful bit, so keep a checksum in
+your data.
 
 Give the reader one sample for each bit, starting with the first that the preamble reaches. Any gain,
-offset and polarity will do. The pulse can span six samples, and whatever lies beyond counts as noise.
+offset and polarity will do, but saturation and rounding count as noise. The pulse can span six
+samples, and whatever lies beyond counts as noise too. So a start that's a few samples off may be read
+badly and not refused, which shows in the `noise` of `reader.pulse()`.
 
 demo/main.stet shows a learned pulse and a patch. Build it with `stet build demo/main.stet -o tmp/demo`.
 
@@ -100,7 +104,10 @@ tested.
 - The learned pulse is exact for a clean preamble, and close for a noisy one. A preamble is refused at
   exactly half of the variance, and accepted just above it.
 - Doubtful bits, and which patch wins a tie, match a plain version that tries every pattern.
-- Clean strips read back through any pulse, and the reader recovers after a stretch of garbage.
+- Clean strips read back through any pulse of whole numbers, and the reader recovers after a stretch
+  of garbage.
 - `finish` reports a strip that's cut short, or that other samples follow. It goes by what the
   postamble's samples look like, so below about 7 dB it can miss a cut between two blocks.
+- A block passes if it has an even number of ones. The proofs take that test of parity as given.
+- The scale is about as large as fits. The proofs would also hold for one too coarse to be useful.
 - The reader's memory is fixed, since its type holds nothing on the heap.
