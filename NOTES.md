@@ -50,3 +50,4 @@
 - The last 65 samples count as the postamble if at most 10 of its first 60 bits are misread, or if it
   leaves the last 60 of them with at most three times the preamble's noise power.
 - Only `finish` looks for the postamble. If samples follow it, `push` reads it and them as more blocks.
+  So two strips back to back are accepted as one, and the second one's bytes are wrong.

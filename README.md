@@ -106,8 +106,9 @@ tested.
 - Doubtful bits, and which patch wins a tie, match a plain version that tries every pattern.
 - Clean strips read back through any pulse of whole numbers, and the reader recovers after a stretch
   of garbage.
-- `finish` reports a strip that's cut short, or that other samples follow. It goes by what the
-  postamble's samples look like, so below about 7 dB it can miss a cut between two blocks.
+- `finish` reports a strip that's cut short, or that runs on into blank tape or noise. It goes by what
+  the last samples look like, so it can miss a cut between two blocks: about one in a million or fewer
+  at 10 dB, and up to one in a hundred at 5 dB.
 - A block passes if it has an even number of ones. The proofs take that test of parity as given.
 - The scale is about as large as fits. The proofs would also hold for one too coarse to be useful.
 - The reader's memory is fixed, since its type holds nothing on the heap.
