@@ -59,6 +59,20 @@ A block comes out exactly 65 samples after the sample of its parity bit. The lis
 11, 101, 111, 1001, 1111, 10101, 11011 and 11111. Those with an odd number of ones can restore parity,
 and the others find doubtful bits in blocks that pass.
 
+## Limits
+- The strip doesn't record its length, and only the postamble marks its end. So a strip whose postamble
+  is destroyed counts as cut short, and a cut just after data that's written like it looks whole.
+- There's no run-length code. Data that copies the scrambler's key for hundreds of bits is written as
+  one long run. With noise, a head that only sees changes can read much of that run inverted, even at
+  20 dB. With a weak head, just rounding its samples to whole numbers can be noise enough.
+- A mistake that no listed pattern describes may not be flagged.
+- Patterns don't cross from one block to the next, either to patch or to doubt. A mistake that does
+  cross is often patched in the wrong place. On three of the channels below, the seven bits around each
+  boundary held 24% to 37% of the unflagged mistakes.
+- The reader doesn't search for the preamble, follow drift or recover from a lost sample. Starting two
+  samples off is accepted, and can misread 5% of the bits. If a sample is lost, all that follows is
+  wrong, with few doubts. `finish` then fails, unless the number lost is a multiple of 65.
+
 ## How well it reads
 These counts are from bench/main.stet, for strips of 32 million bits.
 
