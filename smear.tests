@@ -184,6 +184,33 @@ test "a whole strip is accepted in spite of a spike or drift in its postamble" {
   expect decode(samples).bytes == bytes
 }
 
+const peaked_head = Channel { taps: [600.0, 1600.0, 1800.0, -1800.0, -1600.0, -600.0] }
+const plain_head = Channel { taps: [1000.0] }
+
+// These make five blocks, and a strip of 715 samples.
+const digits = "0123456789012345678901234567890123456789"
+
+// Gives a clean strip's preamble about this much noise.
+fn roughened(take samples: List<i16>, amount: i16) -> List<i16> {
+  for n in 0..325 {
+    samples[n] += if n % 2 == 0 { amount } else { -amount }
+  }
+
+  samples
+}
+
+// Too many of its bits are misread either way, so only the noise that it leaves can decide.
+test "a badly misread postamble may leave three times the preamble's noise power, and no more" {
+  var samples = roughened(plain_head.read(encode(digits)), 540)
+  last = each(671, 673)
+  for n in 660..=last { samples[n] = -samples[n] }
+
+  var reader = Reader.new(), output = Output {}
+  reader.push(samples, edit output)
+  expect output.bytes == digits.bytes and output.patches.is_empty()
+  if last == 671 { reader.finish() } else { expect reader.finish() fails :cut_short }
+}
+
 test "any samples can follow a preamble" (samples: List<i16>) {
   var reader = Reader.new(), output = Output {}
   reader.push(Channel.gaussian(1.0, 20.0).read(layout.preamble), edit output)
