@@ -291,6 +291,67 @@ test "most wrong bits are doubtful, and few right ones are" {
   expect output.doubtful.is_sorted()
 }
 
+// Every position of the blocks from `first` to `last`.
+fn whole_blocks(first: Int, last: Int) -> List<Int> {
+  List.filled_by(64 * (last + 1 - first), at => 64 * first + at)
+}
+
+// Takes the samples from `first` to `last` further from zero.
+fn moved_outward(take samples: List<i16>, first: Int, last: Int, amount: i16) -> List<i16> {
+  for edit sample in samples[first..last + 1] {
+    sample += if sample > 0 { amount } else { -amount }
+  }
+
+  samples
+}
+
+test "a spike makes all of its block doubtful, and leaves its bytes and patch as they were" {
+  var samples = peaked_head.read(encode(digits))
+  expect decode(samples) == Output { bytes: copy digits.bytes }
+
+  samples[485] = 32_767
+  output = decode(samples)
+  expect output.bytes == "0123456789012345678001234567890123456789".bytes
+  expect output.doubtful == whole_blocks(2, 2)
+  expect output.patches == [Patch { block: 2, start: 24, pattern: 0b1 }]
+}
+
+test "after a clean preamble, a block fits badly beyond a sixteenth of its variance" {
+  (last, doubtful) = each((476, List<Int>()), (477, whole_blocks(2, 2)))
+  samples = moved_outward(plain_head.read(encode(digits)), 460, last, 500)
+  expect decode(samples) == Output { bytes: copy digits.bytes, doubtful }
+}
+
+test "after a noisy preamble, a block fits badly beyond three times its noise power" {
+  (amount, doubtful) = each((i16(450), List<Int>()), (i16(550), whole_blocks(2, 2)))
+  samples = moved_outward(roughened(plain_head.read(encode(digits)), 300), 455, 524, amount)
+  expect decode(samples) == Output { bytes: copy digits.bytes, doubtful }
+}
+
+// This head's samples are scaled by 5/8, to a level of 255.
+test "a block may have all the error that the limit allows, and no more" {
+  bits = encode(digits)
+  var samples = Channel { taps: [408.0] }.read(bits)
+  if each(false, true) {
+    // No pulse explains any of this noise, which is scaled to 50. So the limit is 70 * 3 * 50 * 50,
+    // and the block gets 50 misses of 100 and 10 of 50.
+    for n in 5..325 {
+      samples[n] += if bits[n] == bits[n - 1] { 80 } else { -80 }
+    }
+
+    samples = moved_outward(moved_outward(samples, 461, 510, 160), 511, 520, 80)
+  } else {
+    // The limit is 70 * 255 * 255 / 16, just over 28 misses of 100, one of 66 and two of 8.
+    samples = moved_outward(moved_outward(samples, 461, 488, 160), 489, 489, 106)
+    samples = moved_outward(samples, 490, 491, 13)
+  }
+
+  // One more miss of 1 counts if it's among the samples that the block's bits reach.
+  at = each(454, 455, 524, 525)
+  doubtful = if 455 <= at <= 524 { whole_blocks(2, 2) } else { [] }
+  expect decode(moved_outward(samples, at, at, 2)) == Output { bytes: copy digits.bytes, doubtful }
+}
+
 // Only a type that owns no memory and borrows none can be passed here.
 fn has_fixed_size<T: Plain>(_value: T) -> Bool { true }
 

@@ -2,6 +2,7 @@
 
 import masks
 import ./costs { Window, window_size }
+import ./damage
 import ./ending
 import ./layout { Block, block_bits, memory, payload_bits }
 import ./model
@@ -27,6 +28,7 @@ pub type Detector {
   pub readonly frames: Size = 0,
   scale: Scale,
   trellis: Trellis,
+  max_error: i128,
 
   // The samples of the block that's waiting to come out, and the five bits before it.
   held: [Sample; block_bits] = [0; block_bits],
@@ -51,7 +53,12 @@ pub fn Detector.new(training: Training) -> Detector {
   claim result.frames == 0 and result.before == 0 and result.scale == training.scale()
 
   scale = training.scale()
-  Detector { pulse: training.pulse(), scale, trellis: Trellis.new(scale.taps) }
+  Detector {
+    pulse: training.pulse(),
+    scale,
+    trellis: Trellis.new(scale.taps),
+    max_error: damage.max_error(training, scale),
+  }
 }
 
 pub fn Detector.add(edit self, frame: Frame, edit output: Output) {
@@ -62,7 +69,7 @@ pub fn Detector.add(edit self, frame: Frame, edit output: Output) {
 
   // Every later frame lets out one block, as the best path has it, after the last as it went out.
   claim release.calls.size == min(old @frames, 1)
-  claim every release(window, taps, number, after) returned block {
+  claim every release(window, taps, _, number, after) returned block {
     number == old @frames - 1
       and taps == @scale.taps
       and @is_best_at(window, number)
@@ -78,7 +85,7 @@ pub fn Detector.add(edit self, frame: Frame, edit output: Output) {
     var window = Window { samples: [0; window_size], before: @before, block, after }
     window.samples[..block_bits].copy_from(@held)
     window.samples[block_bits..].copy_from(samples[..memory])
-    @before = release(window, @scale.taps, @frames - 1, edit output).last_bits()
+    @before = release(window, @scale.taps, @max_error, @frames - 1, edit output).last_bits()
   }
 
   @held = samples
@@ -93,7 +100,13 @@ pub fn Detector.is_at_end(self) -> Bool {
 }
 
 // Gives out a block, patched if it needs to be, and returns it as it went out.
-fn release(window: Window, taps: [Tap; tap_count], number: Size, edit output: Output) -> Block {
+fn release(
+  window: Window,
+  taps: [Tap; tap_count],
+  max_error: i128,
+  number: Size,
+  edit output: Output,
+) -> Block {
   claim output.bytes == old output.bytes + layout.scramble(result.payload, number).le_bytes()
   claim if window.block.passes() {
     result == window.block and output.patches == old output.patches
@@ -119,19 +132,29 @@ fn release(window: Window, taps: [Tap; tap_count], number: Size, edit output: Ou
   // Whatever the patch was, no block goes out with bad parity.
   claim result.passes()
 
-  // Doubtful positions count from the start of the strip, however far along it this block is.
+  // All of a damaged block is doubtful, and any other has just its own doubtful bits. Positions
+  // count from the start of the strip, however far along it this block is.
   spec table = costs.score(taps, window)
   spec mask = repair.doubtful_bits(window.block, table, repair.choose_patch(window.block, table))
-  claim output.doubtful == old output.doubtful + positions(mask, number, payload_bits)
+  claim if Window { ..window, block: result }.error(taps) > max_error {
+    output.doubtful == old output.doubtful + range_list(64 * number, 64 * number + 64)
+  } else {
+    output.doubtful == old output.doubtful + positions(mask, number, payload_bits)
+  }
 
   scored = costs.score(taps, window)
   patch = repair.choose_patch(window.block, scored)
-  list_positions(repair.doubtful_bits(window.block, scored, patch), number, edit output.doubtful)
-
-  var block = window.block
+  var block = window.block, error = Int(scored.error)
   if patch is some(flip) {
     block = flip.apply(block)
+    error += flip.cost(scored)
     output.patches.push(Patch { block: number, start: flip.start, pattern: flip.pattern() })
+  }
+
+  if error > max_error {
+    for at in 0..payload_bits { output.doubtful.push(number * payload_bits + at) }
+  } else {
+    list_positions(repair.doubtful_bits(window.block, scored, patch), number, edit output.doubtful)
   }
 
   output.bytes.put_le64(layout.scramble(block.payload, number))

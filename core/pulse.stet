@@ -75,9 +75,11 @@ pub fn Training.add(edit self, frame: Frame) {
   @frames += 1
 }
 
-// The powers of the signal and the noise, each multiplied by the square of `training_size`.
+// The samples' variance, and the powers of the signal and the noise that make it up, each
+// multiplied by the square of `training_size`.
+pub fn Training.variance(self) -> Int { training_size * @squares - Int(@total) * @total }
 fn Training.signal(self) -> Int { @correlations.sum(sum => Int(sum) * sum) }
-fn Training.noise(self) -> Int { training_size * @squares - Int(@total) * @total - @signal() }
+pub fn Training.noise(self) -> Int { @variance() - @signal() }
 
 // A blank, misplaced or foreign strip would still fit some pulse, and then be read as nonsense.
 pub fn Training.found_preamble(self) -> Bool { @signal() > @noise() }
@@ -177,6 +179,11 @@ spec fn Scale.gives(self, sample: i16, scaled: Sample) -> Bool {
 
 // What `apply` multiplies a sample by, once the offset is taken away.
 pub fn Scale.ratio(self) -> F64 { F64(training_size * @factor.gain) / F64(1 << @factor.shift) }
+
+// Brings a power as `Training` gives it into scaled units, rounding down.
+pub fn Scale.power(self, power: Int) -> i128 {
+  (i128(power) * (@factor.gain * @factor.gain)) >> (2 * @factor.shift)
+}
 
 pub simd fn Scale.apply(self, frame: Frame) -> [Sample; block_bits] {
   claim every i in 0..block_bits { @gives(frame[i], result[i]) }
