@@ -1,3 +1,4 @@
+import codec
 import random
 import ./simulation { Channel }
 
@@ -350,6 +351,44 @@ test "a block may have all the error that the limit allows, and no more" {
   at = each(454, 455, 524, 525)
   doubtful = if 455 <= at <= 524 { whole_blocks(2, 2) } else { [] }
   expect decode(moved_outward(samples, at, at, 2)) == Output { bytes: copy digits.bytes, doubtful }
+}
+
+test "a dropout makes all of its blocks doubtful, and leaves their bytes and patch as they were" {
+  var samples = peaked_head.read(encode(digits))
+  samples[470..570].fill(0)
+  expect decode(samples) == Output {
+    bytes: replaced(16, "36f7f67fe7a23bf9137eb38d5747"),
+    doubtful: whole_blocks(2, 3),
+    patches: [Patch { block: 2, start: 14, pattern: 0b1 }],
+  }
+}
+
+// The digits, with other bytes from `start` on.
+fn replaced(start: Int, hex: Str) -> List<u8> {
+  others = codec.from_hex(hex) else panic("it's hexadecimal")
+  digits.bytes[..start] + others + digits.bytes[start + others.size..]
+}
+
+// The first bytes are written with a run of 31 ones, and the second with a run of 30.
+test "a long run is flat, though it's read right" {
+  (hex, doubtful) =
+    each(("c795465e95994b5d", whole_blocks(1, 1)), ("c795465e959d4b5d", List<Int>()))
+  bytes = replaced(8, hex)
+  expect decode(plain_head.read(encode(bytes))) == Output { bytes, doubtful }
+}
+
+// The last flat stretch ends at block 1's last sample, or at block 2's first.
+test "one sample in a flat stretch makes a block flat, however the samples are pushed" {
+  (byte, last) = each(("7f", 1), ("7e", 2))
+  bytes = replaced(8, "c7568a5e95618791{byte}763ab32b6ef735")
+  var reader = Reader.new(), output = Output {}
+  for piece in plain_head.read(encode(bytes)).chunks(each(1, 715)) {
+    reader.push(piece, edit output)
+    expect output.doubtful == whole_blocks(1, last).filter(at => at < 8 * output.bytes.size)
+  }
+
+  reader.finish()
+  expect output == Output { bytes, doubtful: whole_blocks(1, last) }
 }
 
 // Only a type that owns no memory and borrows none can be passed here.

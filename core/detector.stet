@@ -2,7 +2,7 @@
 
 import masks
 import ./costs { Window, window_size }
-import ./damage
+import ./damage { Flatness }
 import ./ending
 import ./layout { Block, block_bits, memory, payload_bits }
 import ./model
@@ -29,6 +29,7 @@ pub type Detector {
   scale: Scale,
   trellis: Trellis,
   max_error: i128,
+  flatness: Flatness,
 
   // The samples of the block that's waiting to come out, and the five bits before it.
   held: [Sample; block_bits] = [0; block_bits],
@@ -58,6 +59,7 @@ pub fn Detector.new(training: Training) -> Detector {
     scale,
     trellis: Trellis.new(scale.taps),
     max_error: damage.max_error(training, scale),
+    flatness: Flatness.new(training.variance()),
   }
 }
 
@@ -69,7 +71,7 @@ pub fn Detector.add(edit self, frame: Frame, edit output: Output) {
 
   // Every later frame lets out one block, as the best path has it, after the last as it went out.
   claim release.calls.size == min(old @frames, 1)
-  claim every release(window, taps, _, number, after) returned block {
+  claim every release(window, taps, _, _, number, after) returned block {
     number == old @frames - 1
       and taps == @scale.taps
       and @is_best_at(window, number)
@@ -80,12 +82,14 @@ pub fn Detector.add(edit self, frame: Frame, edit output: Output) {
 
   samples = @scale.apply(frame)
   @trellis.advance(samples)
+  is_flat = @flatness.add(frame)
   if @frames > 0 {
     (block, after) = @trellis.trace_back()
     var window = Window { samples: [0; window_size], before: @before, block, after }
     window.samples[..block_bits].copy_from(@held)
     window.samples[block_bits..].copy_from(samples[..memory])
-    @before = release(window, @scale.taps, @max_error, @frames - 1, edit output).last_bits()
+    @before =
+      release(window, @scale.taps, @max_error, is_flat, @frames - 1, edit output).last_bits()
   }
 
   @held = samples
@@ -104,6 +108,7 @@ fn release(
   window: Window,
   taps: [Tap; tap_count],
   max_error: i128,
+  is_flat: Bool,
   number: Size,
   edit output: Output,
 ) -> Block {
@@ -136,7 +141,7 @@ fn release(
   // count from the start of the strip, however far along it this block is.
   spec table = costs.score(taps, window)
   spec mask = repair.doubtful_bits(window.block, table, repair.choose_patch(window.block, table))
-  claim if Window { ..window, block: result }.error(taps) > max_error {
+  claim if is_flat or Window { ..window, block: result }.error(taps) > max_error {
     output.doubtful == old output.doubtful + range_list(64 * number, 64 * number + 64)
   } else {
     output.doubtful == old output.doubtful + positions(mask, number, payload_bits)
@@ -151,7 +156,7 @@ fn release(
     output.patches.push(Patch { block: number, start: flip.start, pattern: flip.pattern() })
   }
 
-  if error > max_error {
+  if is_flat or error > max_error {
     for at in 0..payload_bits { output.doubtful.push(number * payload_bits + at) }
   } else {
     list_positions(repair.doubtful_bits(window.block, scored, patch), number, edit output.doubtful)

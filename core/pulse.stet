@@ -8,7 +8,7 @@ import ./model
 pub const tap_count = memory + 1
 
 // The preamble's first few samples depend on bits before the strip, so they aren't used.
-const training_size = preamble_bits - memory
+pub const training_size = preamble_bits - memory
 
 // After scaling, the pulse swings at most this far to either side of zero, and usually nearly as
 // far.
