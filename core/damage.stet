@@ -41,7 +41,7 @@ pub type Flatness {
 pub fn Flatness.new(variance: Int) -> Flatness { Flatness { variance } }
 
 // Takes the next frame, and returns whether the one before it is flat.
-pub fn Flatness.add(edit self, frame: Frame) -> Bool {
+pub simd fn Flatness.add(edit self, frame: Frame) -> Bool {
   // Each stretch of the seam has samples in both frames.
   var is_seam_flat = false
   if @latest is some(latest) {
@@ -57,13 +57,13 @@ pub fn Flatness.add(edit self, frame: Frame) -> Bool {
   was_flat
 }
 
-fn has_flat_stretch(samples: [i16], variance: Int) -> Bool {
+inline fn has_flat_stretch(samples: [i16], variance: Int) -> Bool {
   require stretch_size <= samples.size <= block_bits
 
   var total = 0, squares = 0
-  for sample in samples[..stretch_size] {
-    total += sample
-    squares += Int(sample) * sample
+  for n in 0..stretch_size {
+    total += samples[n]
+    squares += i32(samples[n]) * i32(samples[n])
   }
 
   // The least variance of any stretch, multiplied by the square of `stretch_size`.
