@@ -49,6 +49,25 @@ fn print_row(name: Str, cells: [Text]) {
   Console.print(name.pad_end(24) + cells.map(cell => cell.pad_start(11)).join(""))
 }
 
+fn report(name: Str, bytes: [u8], samples: [i16]) {
+  output = smear.decode(samples)
+  wrong = wrong_bits(bytes, output.bytes)
+  flagged =
+    output.doubtful.count(at => ((bytes[at / 8] ^ output.bytes[at / 8]) >> (at % 8)) & 1 == 1)
+  counts = [wrong_bits(bytes, unpatched(output)), wrong, wrong - flagged, output.doubtful.size]
+  print_row(name, counts.map(count => count.with_commas()) + [speed(samples).to_fixed(0)])
+}
+
+// Takes `count` samples in every 2,000 from `others`, and spares the preamble and the postamble.
+fn spliced(samples: [i16], others: [i16], count: Size) -> List<i16> {
+  var mixed = copy samples
+  for start in 1000..samples.size - smear.block_bits - count by 2000 {
+    mixed[start..start + count].copy_from(others[start..start + count])
+  }
+
+  mixed
+}
+
 fn main() {
   var rng = random.new(1)
   bytes = rng.bytes(strip_bytes)
@@ -64,12 +83,14 @@ fn main() {
     ("Lorentzian 3.2, 13 dB", Channel.lorentzian(3.2, 13.0)),
     ("Gaussian 1.0, 15 dB", Channel.gaussian(1.0, 15.0)),
   ] {
-    samples = channel.read(bits)
-    output = smear.decode(samples)
-    wrong = wrong_bits(bytes, output.bytes)
-    flagged =
-      output.doubtful.count(at => ((bytes[at / 8] ^ output.bytes[at / 8]) >> (at % 8)) & 1 == 1)
-    counts = [wrong_bits(bytes, unpatched(output)), wrong, wrong - flagged, output.doubtful.size]
-    print_row(name, counts.map(count => count.with_commas()) + [speed(samples).to_fixed(0)])
+    report(name, bytes, channel.read(bits))
   }
+
+  // A dropout leaves just the head's noise, and a burst is noise as loud as the signal.
+  channel = Channel.lorentzian(2.5, 20.0)
+  samples = channel.read(bits)
+  (silence, burst) = (Channel { ..channel, taps: [] }, Channel.lorentzian(2.5, 0.0))
+  report("The first, dropouts", bytes, spliced(samples, silence.read(bits, 1), 100))
+  report("The first, bursts", bytes, spliced(samples, burst.read(bits, 1), 100))
+  report("The first, mostly blank", bytes, spliced(samples, silence.read(bits, 1), 1900))
 }
