@@ -391,6 +391,22 @@ test "one sample in a flat stretch makes a block flat, however the samples are p
   expect output == Output { bytes, doubtful: whole_blocks(1, last) }
 }
 
+test "a strip with dropouts has no wrong bit that isn't doubtful" {
+  bytes = random_bytes(16_000, 10)
+  channel = each(Channel.lorentzian(2.5, 20.0), Channel.gaussian(1.0, 20.0))
+  var samples = channel.read(encode(bytes))
+  for start in 1000..samples.size - 200 by 2000 {
+    samples[start..start + 100].copy_from(Channel { ..channel, taps: [] }.read([false; 100], start))
+  }
+
+  output = decode(samples)
+  wrong = wrong_positions(bytes, output.bytes)
+  expect wrong.size > 3000 and Set.of(output.doubtful).has_all(Set.of(wrong))
+
+  // Each of the 65 dropouts touches at most three blocks.
+  expect output.doubtful.size <= 65 * 3 * 64
+}
+
 // Only a type that owns no memory and borrows none can be passed here.
 fn has_fixed_size<T: Plain>(_value: T) -> Bool { true }
 

@@ -82,3 +82,65 @@ test "far along a strip, positions and keys go on from the number of blocks so f
       == layout.scramble(near_output.bytes.load_le64(8 * number), number)
   }
 }
+
+// A strip of twelve blocks, with a few stretches of it faded, stuck, shifted or drowned in noise.
+fn damaged_strip(seed: Int) -> List<i16> {
+  var rng = random.new(seed), written = List<Bool>()
+  var strip = Writer.start(edit written)
+  strip.write(rng.bytes(8 * 12), edit written)
+  strip.finish(edit written)
+
+  snr_db = [6.0, 12.0, 20.0, 60.0][rng.below(4)]
+  head = if rng.chance(0.5) {
+    Channel.lorentzian(2.5, snr_db)
+  } else {
+    Channel.gaussian(1.0, snr_db)
+  }
+
+  var samples = Channel { ..head, offset: 2000.0 * rng.normal() }.read(written, seed)
+  for _ in 0..4 {
+    start = rng.between(300, samples.size - 1)
+    gain = [0.0, 0.3, 0.4, 1.0][rng.below(4)]
+    offset = [0.0, 0.0, 2000.0, 25_000.0][rng.below(4)]
+    noise = [0.0, 0.0, 1400.0, 4000.0][rng.below(4)]
+    for edit sample in samples[start..min(start + rng.between(1, 100), samples.size)] {
+      level = F64(sample) * gain + offset + noise * rng.normal()
+      sample = i16(level.to_int_clamped(-32_768, 32_767))
+    }
+  }
+
+  samples
+}
+
+test "just the damaged blocks are wholly doubtful, and nothing else changes" (seed: Int) {
+  samples = damaged_strip(seed)
+  frames = frames_of(samples)
+  var training = Training.new()
+  for frame in frames[..layout.preamble_frames] { training.add(frame) }
+
+  // The second detector never finds any damage.
+  var detector = Detector.new(training), output = Output {}, expected = Output {}
+  var blind = Detector { ..detector, max_error: Int.max_value(), flatness: Flatness.new(0) }
+  scale = detector.scale
+  scaled = frames.flat_map(frame => copy scale.apply(frame)[..])
+  noise_power = (detector.pulse.noise * scale.ratio()).powi(2)
+  variance = plain.variance(samples[5..325]) * scale.ratio().powi(2)
+
+  for index, frame in frames[layout.preamble_frames..] {
+    earlier = expected.doubtful.size
+    detector.add(frame, edit output)
+    blind.add(frame, edit expected)
+    if index == 0 { continue }
+
+    block = index - 1
+    after = List.filled_by(5, at => (blind.trellis.trace_back().1 >> at) % 2 == 1)
+    bits = bits_given_out(expected)[65 * block..] + after
+    error = F64(plain.squared_error(scale.taps, scaled[325 + 65 * block..][..70], bits)) / 70.0
+    if plain.is_flat(samples, block) or (error > 3.0 * noise_power and error > variance / 16.0) {
+      expected.doubtful.truncate(earlier)
+      for at in 0..64 { expected.doubtful.push(64 * block + at) }
+    }
+
+    expect output == expected and detector.is_at_end() == blind.is_at_end()
+  }
+}

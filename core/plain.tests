@@ -1,4 +1,4 @@
-// A slow and obvious account of what a pattern costs, and windows to try it on.
+// A slow and obvious account of what a pattern costs and what's flat, and windows to try it on.
 
 import random
 import ./costs { Window }
@@ -74,4 +74,20 @@ pub fn even_readings(bits: [Bool], patterns: [u8]) -> List<List<Bool>> {
   }
 
   readings.filter(reading => has_even_block(reading))
+}
+
+// The samples' variance about their own mean.
+pub fn variance(samples: [i16]) -> F64 {
+  mean = F64(samples.sum(sample => Int(sample))) / F64(samples.size)
+  samples.sum(sample => (F64(sample) - mean).powi(2)) / F64(samples.size)
+}
+
+// Whether one of a block's own samples is in a flat stretch. The samples are a whole strip's.
+pub fn is_flat(samples: [i16], block: Int) -> Bool {
+  (first, limit) = (325 + 65 * block, variance(samples[5..325]) / 8.0)
+  for start in max(first - 31, 325)..first + 65 {
+    if variance(samples[start..start + 32]) < limit { return true }
+  }
+
+  false
 }

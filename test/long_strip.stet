@@ -10,9 +10,12 @@ const pieces = 500
 const first_damaged = 100
 const last_damaged = 199
 
-// Whether there are doubtful bits and patches, and all lie in this range of the strip's blocks.
+// Whether this range of the strip's blocks is wholly doubtful and has patches, and nothing else is
+// flagged.
 fn is_flagged(output: Output, from: Int, to: Int) -> Bool {
-  not output.doubtful.is_empty()
+  // The first block that comes out belongs to the piece before, so it may be sound.
+  output.doubtful.last_items(64 * (to - from - 1))
+      == List.filled_by(64 * (to - from - 1), at => 64 * (from + 1) + at)
     and not output.patches.is_empty()
     and output.doubtful.all(at => 64 * from <= at < 64 * to)
     and output.patches.all(patch => from <= patch.block < to)
