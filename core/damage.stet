@@ -11,12 +11,20 @@ import ./pulse { Frame, Scale, Training, training_size }
 const max_noise_ratio = 3
 const misfit_divisor = 16
 
+// The same rule, for the squared error of a block's 70 samples.
+pub spec fn fits_badly(error: Int, training: Training, scale: Scale) -> Bool {
+  scale.exceeds(error, 70 * 3 * training.noise())
+    and scale.exceeds(16 * error, 70 * training.variance())
+}
+
 // Returns the most squared error that a block can have without fitting badly. Errors are whole
 // numbers, so rounding down changes no answer.
 pub fn max_error(training: Training, scale: Scale) -> i128 {
+  claim every error: Int { (error > result) == fits_badly(error, training, scale) }
+
   max(
     scale.power(window_size * max_noise_ratio * training.noise()),
-    scale.power(window_size * training.variance()) / misfit_divisor,
+    scale.power(window_size * training.variance()).floor_div(misfit_divisor),
   )
 }
 

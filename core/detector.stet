@@ -52,6 +52,9 @@ spec fn Detector.is_best_at(self, window: Window, number: Int) -> Bool {
 
 pub fn Detector.new(training: Training) -> Detector {
   claim result.frames == 0 and result.before == 0 and result.scale == training.scale()
+  claim every error: Int {
+    (error > result.max_error) == damage.fits_badly(error, training, result.scale)
+  }
 
   scale = training.scale()
   Detector {
@@ -64,16 +67,17 @@ pub fn Detector.new(training: Training) -> Detector {
 }
 
 pub fn Detector.add(edit self, frame: Frame, edit output: Output) {
-  claim @frames == old @frames + 1 and @scale == old @scale
+  claim @frames == old @frames + 1 and @scale == old @scale and @max_error == old @max_error
   claim @trellis.samples() == (old self).trellis.samples() + @scale.apply(frame)
   claim output.bytes.size == old output.bytes.size + 8 * min(old @frames, 1)
   claim if old @frames == 0 { output == old output and @before == old @before }
 
   // Every later frame lets out one block, as the best path has it, after the last as it went out.
   claim release.calls.size == min(old @frames, 1)
-  claim every release(window, taps, _, _, number, after) returned block {
+  claim every release(window, taps, max_error, _, number, after) returned block {
     number == old @frames - 1
       and taps == @scale.taps
+      and max_error == @max_error
       and @is_best_at(window, number)
       and window.before == old @before
       and @before == block.last_bits()
@@ -157,13 +161,23 @@ fn release(
   }
 
   if is_flat or error > max_error {
-    for at in 0..payload_bits { output.doubtful.push(number * payload_bits + at) }
+    list_whole_block(number, edit output.doubtful)
   } else {
     list_positions(repair.doubtful_bits(window.block, scored, patch), number, edit output.doubtful)
   }
 
   output.bytes.put_le64(layout.scramble(block.payload, number))
   block
+}
+
+inline fn list_whole_block(number: Size, edit list: List<Int>) {
+  claim list == old list + range_list(64 * number, 64 * number + 64)
+
+  for at in 0..payload_bits {
+    invariant list == old list + range_list(64 * number, 64 * number + at)
+
+    list.push(number * payload_bits + at)
+  }
 }
 
 // The place on the strip of each bit that's set among the first `count` of a block's mask, in

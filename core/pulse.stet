@@ -180,8 +180,15 @@ spec fn Scale.gives(self, sample: i16, scaled: Sample) -> Bool {
 // What `apply` multiplies a sample by, once the offset is taken away.
 pub fn Scale.ratio(self) -> F64 { F64(training_size * @factor.gain) / F64(1 << @factor.shift) }
 
+// Whether a power in scaled units is more than one as `Training` gives it, with no rounding.
+pub spec fn Scale.exceeds(self, scaled: Int, power: Int) -> Bool {
+  scaled * (1 << (2 * @factor.shift)) > power * @factor.gain * @factor.gain
+}
+
 // Brings a power as `Training` gives it into scaled units, rounding down.
 pub fn Scale.power(self, power: Int) -> i128 {
+  claim every scaled: Int { (scaled > result) == @exceeds(scaled, power) }
+
   (i128(power) * (@factor.gain * @factor.gain)) >> (2 * @factor.shift)
 }
 
