@@ -1,6 +1,8 @@
 // Decides whether a block is damaged: whether it fits badly, or is flat. Listed patterns say little
 // about such a block's mistakes, so all of it is doubtful.
 
+part proofs/stretches
+
 import ./costs { window_size }
 import ./layout { block_bits }
 import ./pulse { Frame, Scale, Training, training_size }
@@ -22,6 +24,9 @@ pub spec fn fits_badly(error: Int, training: Training, scale: Scale) -> Bool {
 pub fn max_error(training: Training, scale: Scale) -> i128 {
   claim every error: Int { (error > result) == fits_badly(error, training, scale) }
 
+  // However clean the preamble was, a block that the pulse explains exactly never fits badly.
+  claim if training.variance() >= 0 { result >= 0 }
+
   max(
     scale.power(window_size * max_noise_ratio * training.noise()),
     scale.power(window_size * training.variance()).floor_div(misfit_divisor),
@@ -35,21 +40,67 @@ const flat_divisor = 8
 // How far a stretch can reach beyond a frame that it has a sample in.
 const reach = stretch_size - 1
 
+spec fn total_of(samples: [i16]) -> Int { samples.sum(sample => Int(sample)) }
+spec fn squares_of(samples: [i16]) -> Int { samples.sum(sample => Int(sample) * sample) }
+
+// The variance of the 32 samples from `start` on, multiplied by the square of 32.
+spec fn spread(samples: [i16], start: Int) -> Int {
+  opaque
+
+  if not (0 <= start <= samples.size - 32) { return 0 }
+  stretch = samples[start..start + 32]
+  32 * squares_of(stretch) - total_of(stretch) * total_of(stretch)
+}
+
+// Whether a flat stretch lies inside the samples, and starts at `first`, `last` or between them.
+// The preamble's variance has been multiplied by the square of 320.
+spec fn has_flat_start(samples: [i16], first: Int, last: Int, variance: Int) -> Bool {
+  any start in max(first, 0)..min(last, samples.size - 32) + 1 {
+    8 * 320 * 320 * spread(samples, start) < 32 * 32 * variance
+  }
+}
+
+// Whether one of the block's 65 samples is in a flat stretch. The samples follow the preamble.
+pub spec fn is_flat(samples: [i16], number: Int, variance: Int) -> Bool {
+  has_flat_start(samples, 65 * number - 31, 65 * number + 64, variance)
+}
+
 // Finds the frames that have a sample in a flat stretch. It goes by the samples as they were given,
 // since scaling would round and clip them.
 pub type Flatness {
   // The preamble's variance, as `Training` gives it.
-  variance: Int,
+  pub readonly variance: Int,
   latest: Frame? = none,
 
   // Whether the latest frame has a sample in a flat stretch that has ended by now.
   is_latest_flat: Bool = false,
+  past: ProofOnly<List<i16>> = proof_only([]),
 }
+  claim @past.size % block_bits == 0 and (@latest is none) == @past.is_empty()
+  claim if @latest is some(latest) { latest == @past[@past.size - block_bits..] }
+  claim @is_latest_flat == is_flat(@past, @past.size / block_bits - 1, @variance)
 
-pub fn Flatness.new(variance: Int) -> Flatness { Flatness { variance } }
+// Every sample that has been added.
+pub spec fn Flatness.samples(self) -> [i16] { @past }
+
+pub fn Flatness.new(variance: Int) -> Flatness {
+  claim result.variance == variance and result.samples().is_empty()
+
+  Flatness { variance }
+}
 
 // Takes the next frame, and returns whether the one before it is flat.
 pub simd fn Flatness.add(edit self, frame: Frame) -> Bool {
+  claim @samples() == (old self).samples() + frame and @variance == old @variance
+  claim if @samples().size > block_bits {
+    result == is_flat(@samples(), @samples().size / block_bits - 2, @variance)
+  }
+
+  spec all = @past + frame
+  spec end = @past.size
+  proof stretches_are_shared(all, 0, @past, end - block_bits - reach, @variance)
+  proof stretches_are_shared(all, end, frame, 0, @variance)
+
   // Each stretch of the seam has samples in both frames.
   var is_seam_flat = false
   if @latest is some(latest) {
@@ -57,29 +108,42 @@ pub simd fn Flatness.add(edit self, frame: Frame) -> Bool {
     seam[..reach].copy_from(latest[block_bits - reach..])
     seam[reach..].copy_from(frame[..reach])
     is_seam_flat = has_flat_stretch(seam, @variance)
+    proof stretches_are_shared(all, end - reach, seam, 0, @variance)
   }
 
   was_flat = @is_latest_flat or is_seam_flat
   @is_latest_flat = is_seam_flat or has_flat_stretch(frame, @variance)
   @latest = frame
+  @past = proof_only(all)
   was_flat
 }
 
 inline fn has_flat_stretch(samples: [i16], variance: Int) -> Bool {
   require stretch_size <= samples.size <= block_bits
+  claim result == has_flat_start(samples, 0, samples.size, variance)
 
   var total = 0, squares = 0
   for n in 0..stretch_size {
+    invariant total == total_of(samples[..n]) and squares == squares_of(samples[..n])
+
     total += samples[n]
     squares += i32(samples[n]) * i32(samples[n])
   }
 
   // The least variance of any stretch, multiplied by the square of `stretch_size`.
   var least = stretch_size * squares - total * total
+  prove least == spread(samples, 0)
   for start in 0..samples.size - stretch_size {
+    invariant total == total_of(samples[start..start + stretch_size])
+    invariant squares == squares_of(samples[start..start + stretch_size])
+    invariant every done in 0..start + 1 { least <= spread(samples, done) }
+    invariant any done in 0..start + 1 { least == spread(samples, done) }
+
+    proof sums_slide(samples, start)
     (leaving, entering) = (Int(samples[start]), Int(samples[start + stretch_size]))
     total += entering - leaving
     squares += (entering - leaving) * (entering + leaving)
+    prove spread(samples, start + 1) == stretch_size * squares - total * total
     least = min(least, stretch_size * squares - total * total)
   }
 

@@ -37,6 +37,7 @@ pub type Detector {
 }
   claim @trellis.taps() == @scale.taps and @trellis.samples().size == @frames * block_bits
   claim if @frames > 0 { @held == @trellis.samples()[(@frames - 1) * block_bits..] }
+  claim @flatness.samples().size == @frames * block_bits
 
 // Whether the window has this block's samples, and its bits from the block on are those of a path
 // that explains all the samples so far with the least squared error.
@@ -52,6 +53,7 @@ spec fn Detector.is_best_at(self, window: Window, number: Int) -> Bool {
 
 pub fn Detector.new(training: Training) -> Detector {
   claim result.frames == 0 and result.before == 0 and result.scale == training.scale()
+  claim result.flatness.variance == training.variance()
   claim every error: Int {
     (error > result.max_error) == damage.fits_badly(error, training, result.scale)
   }
@@ -69,15 +71,18 @@ pub fn Detector.new(training: Training) -> Detector {
 pub fn Detector.add(edit self, frame: Frame, edit output: Output) {
   claim @frames == old @frames + 1 and @scale == old @scale and @max_error == old @max_error
   claim @trellis.samples() == (old self).trellis.samples() + @scale.apply(frame)
+  claim @flatness.samples() == (old self).flatness.samples() + frame
+  claim @flatness.variance == old @flatness.variance
   claim output.bytes.size == old output.bytes.size + 8 * min(old @frames, 1)
   claim if old @frames == 0 { output == old output and @before == old @before }
 
   // Every later frame lets out one block, as the best path has it, after the last as it went out.
   claim release.calls.size == min(old @frames, 1)
-  claim every release(window, taps, max_error, _, number, after) returned block {
+  claim every release(window, taps, max_error, is_flat, number, after) returned block {
     number == old @frames - 1
       and taps == @scale.taps
       and max_error == @max_error
+      and is_flat == damage.is_flat(@flatness.samples(), number, @flatness.variance)
       and @is_best_at(window, number)
       and window.before == old @before
       and @before == block.last_bits()

@@ -1,0 +1,49 @@
+// Why sums that slide along a frame, and along the seam before it, find every flat stretch.
+
+part of damage
+
+// A converter that sticks for 32 samples never goes unnoticed, at any value and in any place.
+pub proof fn stuck_samples_are_flat(samples: [i16], start: Int, at: Int, variance: Int) {
+  require 0 <= start <= samples.size - 32, start <= at < start + 32, variance > 0
+  require every n in start..start + 32 { samples[n] == samples[start] }
+  claim is_flat(samples, at / 65, variance)
+
+  equal_samples_add_up(samples[start..start + 32], samples[start])
+  prove spread(samples, start) == 0
+}
+
+proof fn equal_samples_add_up(samples: [i16], value: Int) {
+  require every sample in samples { sample == value }
+  claim total_of(samples) == samples.size * value
+  claim squares_of(samples) == samples.size * value * value
+  decreases samples.size
+
+  if samples.size > 0 { equal_samples_add_up(samples[..samples.size - 1], value) }
+}
+
+proof fn sums_slide(samples: [i16], start: Int) {
+  require 0 <= start < samples.size - 32
+
+  spec before = samples[start..start + 32]
+  spec after = samples[start + 1..start + 33]
+  spec leaving = Int(samples[start])
+  spec entering = Int(samples[start + 32])
+  claim total_of(after) == total_of(before) + entering - leaving
+  claim squares_of(after) == squares_of(before) + entering * entering - leaving * leaving
+
+  prove before + [samples[start + 32]] == [samples[start]] + after
+}
+
+// A piece of the samples has the same flat stretches as they do there.
+proof fn stretches_are_shared(all: [i16], at: Int, piece: [i16], first: Int, variance: Int) {
+  require 0 <= at <= all.size - piece.size, piece == all[at..at + piece.size]
+  require first >= 0 or at == 0
+  claim has_flat_start(piece, first, piece.size, variance)
+    == has_flat_start(all, at + first, at + piece.size - 32, variance)
+
+  prove every start in 0..piece.size - 31 { spread(piece, start) == spread(all, at + start) } by {
+    prove piece[start..start + 32] == all[at + start..at + start + 32]
+  }
+
+  prove every start in at..at + piece.size - 31 { spread(all, start) == spread(piece, start - at) }
+}
