@@ -178,11 +178,7 @@ fn release(
 inline fn list_whole_block(number: Size, edit list: List<Int>) {
   claim list == old list + range_list(64 * number, 64 * number + 64)
 
-  for at in 0..payload_bits {
-    invariant list == old list + range_list(64 * number, 64 * number + at)
-
-    list.push(number * payload_bits + at)
-  }
+  for at in 0..payload_bits { list.push(number * payload_bits + at) }
 }
 
 // The place on the strip of each bit that's set among the first `count` of a block's mask, in

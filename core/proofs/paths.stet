@@ -234,6 +234,7 @@ proof fn later_samples_change_nothing(past: Past, later: [Sample], scores: Score
   // The scores only speak of the earlier samples, whose squared error hasn't changed.
   unfold past.gives(scores)
   prove every other: model.Reading { next.is_bounded(scores, other.bits) } by {
+    // That's so for any other bits too.
     only_the_start_counts(past.taps, past.samples, later, other.bits, [], past.samples.size)
   }
 

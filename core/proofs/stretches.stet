@@ -9,7 +9,6 @@ pub proof fn stuck_samples_are_flat(samples: [i16], start: Int, at: Int, varianc
   claim is_flat(samples, at / 65, variance)
 
   equal_samples_add_up(samples[start..start + 32], samples[start])
-  prove spread(samples, start) == 0
 }
 
 proof fn equal_samples_add_up(samples: [i16], value: Int) {
@@ -30,8 +29,6 @@ proof fn sums_slide(samples: [i16], start: Int) {
   spec entering = Int(samples[start + 32])
   claim total_of(after) == total_of(before) + entering - leaving
   claim squares_of(after) == squares_of(before) + entering * entering - leaving * leaving
-
-  prove before + [samples[start + 32]] == [samples[start]] + after
 }
 
 // A piece of the samples has the same flat stretches as they do there.
@@ -41,9 +38,5 @@ proof fn stretches_are_shared(all: [i16], at: Int, piece: [i16], first: Int, var
   claim has_flat_start(piece, first, piece.size, variance)
     == has_flat_start(all, at + first, at + piece.size - 32, variance)
 
-  prove every start in 0..piece.size - 31 { spread(piece, start) == spread(all, at + start) } by {
-    prove piece[start..start + 32] == all[at + start..at + start + 32]
-  }
-
-  prove every start in at..at + piece.size - 31 { spread(all, start) == spread(piece, start - at) }
+  prove every start in 0..piece.size - 31 { spread(piece, start) == spread(all, at + start) }
 }
