@@ -36,10 +36,10 @@ fn main() {
 | `reader.pulse()` | Returns the taps, offset and noise that were learned |
 
 An `Output` has `bytes`, `doubtful` and `patches`. Doubtful position `p` is bit `p % 8` of the strip's
-byte `p / 8`. It's a bit that was patched, or that a listed pattern almost as plausible would flip,
-which makes it a good erasure hint for an outer code. It isn't a check that the rest are right. A
-dropout, or a lost sample, can spoil whole blocks and leave no doubtful bit, so keep a checksum in
-your data.
+byte `p / 8`. It's a bit that was patched, that a listed pattern almost as plausible would flip, or
+that's in a damaged block, which makes it a good erasure hint for an outer code. It isn't a check that
+the rest are right. A short dropout, or a lost sample, can spoil a block and leave no doubtful bit, so
+keep a checksum in your data.
 
 Give the reader one sample for each bit, starting with the first that the preamble reaches. Any gain,
 offset and polarity will do, but saturation and rounding count as noise. The pulse can span six
@@ -59,19 +59,40 @@ A block comes out exactly 65 samples after the sample of its parity bit. The lis
 11, 101, 111, 1001, 1111, 10101, 11011 and 11111. Those with an odd number of ones can restore parity,
 and the others find doubtful bits in blocks that pass.
 
+## Damaged blocks
+All 64 positions of a damaged block are doubtful. Its bytes and its patch are what they'd be anyway,
+and damage is no failure. A block is damaged if it's flat, or fits badly, or both. The preamble's
+variance and noise power are those of the 320 samples that the pulse is learned from.
+
+- **Flat.** A stretch of 32 successive samples after the preamble is flat if their variance about their
+  own mean is less than an eighth of the preamble's. A block is flat if even one of its own 65 samples
+  is in such a stretch, which may cross into another block or the postamble. The cause may be a
+  dropout, a stuck converter, or data that's written as one long run.
+- **Fits badly.** A block's bits reach 70 samples. It fits badly if their mean squared error, after any
+  patch, is more than three times the preamble's noise power, and also more than a sixteenth of the
+  preamble's variance.
+
 ## Limits
+- Samples can't always show damage. A short dropout or a lost sample can still go unflagged: at 20 dB,
+  dropouts of 10 or 20 samples left about 60% of their wrong bits unflagged, and those of 32 left none.
+  Below about 9 dB, a dropout that still has the head's noise is often too loud to be flat. A spike is
+  clipped before its error is measured, so a single one may not make its block fit badly.
+- A flat block may well be right. Some sound blocks are flat by chance, such as one in 7,000 on the
+  Gaussian channel below.
 - The strip doesn't record its length, and only the postamble marks its end. So a strip whose postamble
   is destroyed counts as cut short, and a cut just after data that's written like it looks whole.
 - There's no run-length code. Data that copies the scrambler's key for hundreds of bits is written as
   one long run. With noise, a head that only sees changes can read much of that run inverted, even at
-  20 dB. With a weak head, just rounding its samples to whole numbers can be noise enough.
+  20 dB. With a weak head, just rounding its samples to whole numbers can be noise enough. Such a run is
+  flagged as flat, unless the noise is too loud for that.
 - A mistake that no listed pattern describes may not be flagged.
 - Patterns don't cross from one block to the next, either to patch or to doubt. A mistake that does
   cross is often patched in the wrong place. On three of the channels below, the seven bits around each
   boundary held 24% to 37% of the unflagged mistakes.
 - The reader doesn't search for the preamble, follow drift or recover from a lost sample. Starting two
   samples off is accepted, and can misread 5% of the bits. If a sample is lost, all that follows is
-  wrong, with few doubts. `finish` then fails, unless the number lost is a multiple of 65.
+  wrong, and most of it isn't doubtful. `finish` then fails, unless the number lost is a multiple of
+  65.
 
 ## How well it reads
 These counts are from bench/main.stet, for strips of 32 million bits.
@@ -81,12 +102,17 @@ These counts are from bench/main.stet, for strips of 32 million bits.
 | Lorentzian, density 2.5, 20 dB | 0 | 0 | 0 | 0 |
 | Lorentzian, density 2.5, 12 dB | 1,909 | 394 | 74 | 5,510 |
 | Lorentzian, density 2.5, 10 dB | 54,826 | 29,233 | 6,767 | 223,512 |
-| Lorentzian, density 3.2, 13 dB | 10,674 | 1,703 | 664 | 16,888 |
-| Gaussian, width 1, 15 dB | 3,988 | 3,965 | 369 | 40,909 |
+| Lorentzian, density 3.2, 13 dB | 10,674 | 1,703 | 664 | 17,016 |
+| Gaussian, width 1, 15 dB | 3,988 | 3,965 | 369 | 45,315 |
+| The first, with dropouts | 791,328 | 797,708 | 0 | 2,758,921 |
+| The first, with bursts of noise | 334,782 | 336,006 | 853 | 2,518,288 |
+
+Each dropout or burst takes 100 samples in every 2,000. A dropout leaves just the head's noise, and a
+burst is as loud as the signal.
 
 A Gaussian blur mostly causes pairs of mistakes, which one parity bit can't see, so they're flagged and
-not patched. One core of an AMD EPYC reads about 180 million samples a second, or 160 million without
-AVX-512. A run of 4.5 billion samples stayed at 1 MB of memory for the whole process.
+not patched. One core of an Intel Xeon reads about 130 million samples a second, or 105 million without
+AVX-512. A run of 4.5 billion samples stayed under 1 MB of memory for the whole process.
 
 ## What's proved
 Squared error is measured on scaled samples, against the scaled pulse. core/model.stet defines it.
@@ -104,7 +130,14 @@ Squared error is measured on scaled samples, against the scaled pulse. core/mode
 - Scaled samples are rounded to the nearest, or clipped. A sample that the learned pulse predicts
   exactly is never scaled to be nearer to what other bits predict. That a clean strip reads back is
   only tested, since it also takes exact learning, and that no other path ties.
-- A block's doubtful bits are given their places on the strip, in order. Choosing them is only tested.
+- A block that's flat or fits badly has all 64 positions doubtful, each once and in order, and they
+  come out with its bytes. Both rules are applied exactly, to the preamble's variance and noise as
+  measured. Measuring those is only tested. If that variance is above zero, 32 stuck samples after the
+  preamble flag each block that they touch.
+- Any other block has just the doubtful bits that its patterns give it, at their places on the strip
+  and in order. Choosing those bits is only tested.
+- Finding a block damaged changes no byte or patch, and never makes `push` fail. That it doesn't
+  change what `finish` says is only tested.
 - Every block comes out after exactly the delay. A strip isn't refused before its preamble's last
   sample or after it has been accepted, and a refused one gives out nothing.
 - Splitting the samples among calls never changes the output, or whether the strip is refused.
@@ -118,11 +151,14 @@ tested.
 - The learned pulse is exact for a clean preamble, and close for a noisy one. A preamble is refused at
   exactly half of the variance, and accepted just above it.
 - Doubtful bits, and which patch wins a tie, match a plain version that tries every pattern.
+- On strips with random damage, the wholly doubtful blocks are those that a plain version of the two
+  rules picks. It measures the preamble's variance for itself.
 - Clean strips read back through any pulse of whole numbers, and the reader recovers after a stretch
   of garbage.
 - `finish` reports a strip that's cut short, or that runs on into blank tape or noise. It goes by what
   the last samples look like, so it can miss a cut between two blocks: about one in a million or fewer
-  at 10 dB, and up to one in a hundred at 5 dB.
+  at 10 dB, and up to one in a hundred at 5 dB. A badly misread postamble may leave three times the
+  preamble's noise power, and no more.
 - A block passes if it has an even number of ones. The proofs take that test of parity as given.
 - The scale is about as large as fits. The proofs would also hold for one too coarse to be useful.
 - The reader's memory is fixed, since its type holds nothing on the heap.

@@ -54,7 +54,7 @@ spec fn none_cheaper(block: Block, costs: Costs, lowest: Int, index: Int, start:
 
 // A reading is a close rival if its squared error is at most an eighth more than the winner's. The
 // winner's error is about 70 times the noise's variance, so that means odds of under about 80 to 1.
-// The margin comes from the block itself, and so it widens where the strip is damaged.
+// The margin comes from the block itself, and so it widens where the strip is noisier.
 const margin_divisor = 8
 
 // Returns a mask of the payload's doubtful bits: those that the patch flips, and those that a close
