@@ -5,13 +5,14 @@ None.
 
 ## Rules that must always hold
 1. A clean strip, whose samples are exactly what some pulse predicts, reads back as the bytes that were
-   written.
+   written. A scanner alone may be fooled, by data that's written to imitate a preamble or a postamble.
 2. The bits that the detector picks are the ones that best explain the samples it has seen.
 3. Path scores never overflow, however long the strip runs and whatever its samples are.
 4. A block whose parity passes is never patched.
 5. A patch is always the cheapest listed pattern that restores parity.
 6. Splitting the samples among calls never changes the output.
-7. Every block comes out after the same delay, and the reader's memory never grows.
+7. Every block comes out after the same delay, and the reader's memory never grows. A scanner's delay
+   is 400 samples, and finishing it gives out the rest.
 8. A strip that's written today reads tomorrow, so the preamble, the scrambler, the blocks' layout and
    the postamble never change.
 9. A reader finishes only where the strip ends, as far as its samples can tell.
@@ -19,6 +20,12 @@ None.
     just the doubts that its patch and its close rivals give it.
 11. Doubt never changes a byte or a patch, or whether `push` or `finish` fails.
 12. A block's doubts come out with its bytes, each once and in order, so rules 6 and 7 cover them too.
+13. A scanned strip's bytes, doubts and patches are exactly what a new reader gives for the samples from
+    its start to its end.
+14. Every strip that a scanner starts ends exactly once, at most 400 samples after its last sample and
+    before the next one starts. Splitting a capture among calls never changes what's reported.
+15. A scanner never fails. Its memory is fixed and nothing overflows, however long the capture and
+    however many strips it holds.
 
 ## Other rules
 - A preamble is refused unless the pulse that fits it explains more than half of its samples' variance.
@@ -35,7 +42,15 @@ None.
   that's exactly at a limit isn't damaged.
 - If patches tie, the pattern that's listed first wins, and then the earliest start.
 - A parity bit has no position, so a patch of that bit alone shows only in `patches`.
-- The last 65 samples count as the postamble if at most 10 of its first 60 bits are misread, or if it
-  leaves the last 60 of them with at most three times the preamble's noise power.
-- Only `finish` looks for the postamble. If samples follow it, `push` reads it and them as more blocks.
-  So two strips back to back are accepted as one, and the second one's bytes are wrong.
+- For a reader, the last 65 samples count as the postamble if at most 10 of its first 60 bits are
+  misread, or if it leaves the last 60 of them with at most three times the preamble's noise power.
+- A reader only looks for the postamble in `finish`. If samples follow it, `push` reads it and them as
+  more blocks. So it accepts two strips back to back as one, and the second one's bytes are wrong.
+- A start is acceptable to a scanner if a reader would accept the 325 samples from there on. Among the
+  first acceptable start and the five after it, the acceptable one with the least noise wins, and a tie
+  goes to the latest. The search resumes at the winner plus 65, even while a strip is being read.
+- A scanned strip ends whole after the first 65 samples past its preamble whose first 60 bits, as they
+  best explain the strip so far, differ from the postamble's in at most 4 places.
+- If it hasn't ended whole with the next strip's tenth sample, it's cut short there, or at the capture's
+  end if there's no next strip. Until then, dropouts and blank tape are read as blocks.
+- Scanning takes at most ten times as long as reading as many samples, whatever they hold.
