@@ -2,6 +2,7 @@
 
 part proofs/rounding
 
+import arrays
 import ./layout { block_bits, memory, preamble_bits, preamble_frames }
 import ./model
 
@@ -74,6 +75,30 @@ pub fn Training.add(edit self, frame: Frame) {
 
   @frames += 1
 }
+
+// What a preamble's worth of zeros comes to.
+pub fn Training.of_silence() -> Training { Training { frames: preamble_frames } }
+
+// Moves the preamble's start one sample on, for a sixth of the products that training anew would
+// take. The first of these samples is the one that's left behind, and the last is the new one.
+pub simd fn Training.slide(edit self, samples: [i16]) {
+  require @is_complete() and samples.size == training_size + 1
+
+  (leaving, entering) = (i32(samples[0]), i32(samples[training_size]))
+  @total += entering - leaving
+  @squares += entering * entering - leaving * leaving
+
+  // Each tap now pairs samples and bits as the next one did, except at the two ends. The bits there
+  // are among the zeros that the preamble starts and ends with.
+  for k in 0..memory { @correlations[k] = @correlations[k + 1] + leaving - entering }
+
+  var last: i32 = 0
+  for n in 0..training_size { last += i32(samples[n + 1]) * i32(preamble_signs[n]) }
+  @correlations[memory] = last
+}
+
+const preamble_signs: [i16; preamble_bits] =
+  arrays.map(layout.preamble, bit => if bit { i16(1) } else { -1 })
 
 // The samples' variance, and the powers of the signal and the noise that make it up, each
 // multiplied by the square of `training_size`.

@@ -74,6 +74,28 @@ test "the least that a pulse can explain beyond half of the variance is enough" 
   expect train(with_exact_noise([9000.0, 1.0], 9000, 0.0)).found_preamble()
 }
 
+// Slides in from silence, and compares each start with training on its samples.
+fn slides_exactly(capture: [i16]) -> Bool {
+  samples = List.filled(preamble_bits, i16(0)) + capture
+  var training = Training.of_silence()
+  for start in 1..=capture.size {
+    training.slide(samples[start + memory - 1..start + preamble_bits])
+    if training != train(samples[start..start + preamble_bits]) { return false }
+  }
+
+  true
+}
+
+test "sliding along any samples is the same as training anew" (samples: List<i16>, seed: Int) {
+  noise = Channel { taps: [], noise: 20_000.0 }.read([false; 330], seed)
+  expect slides_exactly(samples + noise)
+}
+
+test "sliding is exact for the loudest samples" {
+  loudest = Channel { taps: [each(1e6, -1e6)], offset: each(0.0, 1e7, -1e7) }.read(layout.preamble)
+  expect slides_exactly(loudest + loudest)
+}
+
 fn level_in_preamble(taps: Taps, at: Int) -> Int {
   var level = 0
   for k, tap in taps {
