@@ -10,6 +10,7 @@ import ./core/costs
 import ./core/detector { Detector }
 import ./core/layout
 import ./core/pulse { Frame, Training }
+import ./core/scanner
 import ./core/writer
 
 // The bytes, doubtful positions and patches that a reader has given out.
@@ -24,6 +25,14 @@ pub type Pulse = pulse.Pulse
 // Writes a strip a piece at a time, where `encode` writes it all at once.
 pub type Writer = writer.Writer
 
+// Finds and reads every strip in a capture, a piece at a time.
+pub type Scanner = scanner.Scanner
+
+// What a scanner reports: a strip's `Start`, one of its blocks, or its `End`.
+pub type Event = scanner.Event
+pub type Start = scanner.Start
+pub type End = scanner.End
+
 // A strip starts with this many bits, and a reader has to be given their samples first.
 pub const preamble_bits = layout.preamble_bits
 
@@ -32,6 +41,9 @@ pub const block_bits = layout.block_bits
 
 // A block comes out this many samples after the sample of its parity bit.
 pub const delay = block_bits
+
+// From a scanner, it comes out this many samples after.
+pub const scan_delay = scanner.delay
 
 // The error patterns that are scored. Each has a bit set for each bit that it flips, earliest
 // lowest.

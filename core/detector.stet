@@ -112,6 +112,11 @@ pub fn Detector.is_at_end(self) -> Bool {
     or ending.fits_postamble(@scale.taps, @pulse.noise * @scale.ratio(), @held)
 }
 
+// The same, by the stricter test that a scanner puts to every frame.
+pub fn Detector.is_clearly_at_end(self) -> Bool {
+  @frames > 0 and ending.clearly_reads_as_postamble(@trellis.latest_bits())
+}
+
 // Gives out a block, patched if it needs to be, and returns it as it went out.
 fn release(
   window: Window,

@@ -10,13 +10,21 @@ const compared = block_bits - memory
 // Scrambled data comes this close about once in 12 million blocks.
 const max_misread = 10
 
+// A scanner tries every frame, so it allows fewer. Data comes this close once in 2 trillion blocks.
+const max_misread_in_scan = 4
+
 // Noise like the preamble's almost never goes beyond this, so a whole strip isn't refused for it.
 const max_noise_ratio = 3.0
 
 // Whether the bits that the detector found are nearly the postamble's. This holds in spite of a
 // spike, or a gain or an offset that has drifted.
-pub fn reads_as_postamble(bits: u64) -> Bool {
-  ((bits ^ postamble.payload) % (u64(1) << compared)).count_ones() <= max_misread
+pub fn reads_as_postamble(bits: u64) -> Bool { count_misread(bits) <= max_misread }
+
+// Whether they're near enough to end a strip that nothing else says is over.
+pub fn clearly_reads_as_postamble(bits: u64) -> Bool { count_misread(bits) <= max_misread_in_scan }
+
+fn count_misread(bits: u64) -> Int {
+  ((bits ^ postamble.payload) % (u64(1) << compared)).count_ones()
 }
 
 // Whether the postamble explains the samples about as well as the preamble did its own. This holds

@@ -5,6 +5,13 @@ test "ten of the postamble's first 60 bits may be misread, and no more" {
   expect reads_as_postamble(postamble.payload ^ misread ^ unseen) == (count == 10)
 }
 
+test "a scanner lets four of them be misread, and no more" {
+  (count, start) = (each(4, 5), each(0, 55))
+  wrong = ((u64(1) << count) - 1) << start
+  unseen = each(u64(0), u64(0xf) << 60)
+  expect clearly_reads_as_postamble(postamble.payload ^ wrong ^ unseen) == (count == 4)
+}
+
 test "the postamble may leave three times the preamble's noise power, and no more" {
   // The first five samples hold a spike, since they mustn't count.
   var samples: [Sample; block_bits] = [512; block_bits]

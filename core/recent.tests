@@ -1,0 +1,8 @@
+test "the latest samples are kept in order, however often the ring wraps" {
+  var recent = Recent.new(), all = List.filled(size, i16(0))
+  for n in 1..3 * size {
+    recent.add(i16(n))
+    all.push(i16(n))
+    expect recent.samples() == all.last_items(size)
+  }
+}

@@ -1,0 +1,98 @@
+// Finds and reads every strip in a capture.
+//
+// The search tries a start as soon as it has the 325 samples from there on. Reading follows further
+// behind than that, so it never goes past the place where a later strip cuts this one short.
+
+import ./detector { Detector, Output }
+import ./layout { block_bits, preamble_bits }
+import ./pulse { Frame, Pulse, training_size }
+import ./recent { Recent }
+import ./search { Search }
+
+// A block comes out this many samples after the sample of its parity bit.
+pub const delay = recent.size
+
+// Reading is this far behind the capture, and the detector holds each block for the rest of the
+// delay.
+const lag = delay - block_bits
+
+// A strip may run this far into the next, since either's start may have been found a little off.
+const overlap = 10
+
+// Where a strip starts, counting the capture's samples from 0, and what its preamble taught.
+pub data Start { at: Int, pulse: Pulse }
+
+// `at` is one past the strip's last sample. A strip that isn't whole was cut short.
+pub data End { at: Int, is_whole: Bool }
+
+// Each strip is reported as its start, its blocks one by one, and its end. A block's positions and
+// patch count from its strip's first block.
+pub type Event = start(Start) | block(Output) | end(End)
+
+// The strip that's being read, and where its next frame ends.
+type OpenStrip { detector: Detector, frame_end: Int }
+
+// Scans one capture, a piece at a time. It's made of fixed arrays, and holds nothing on the heap.
+pub unique type Scanner { state: State }
+
+type State {
+  recent: Recent,
+  search: Search,
+
+  // Reading has dealt with the samples before this one.
+  position: Int = -lag,
+  strip: OpenStrip? = none,
+}
+
+pub fn Scanner.new() -> Scanner {
+  Scanner { state: State { recent: Recent.new(), search: Search.new() } }
+}
+
+// Takes the capture's next samples, and adds what's now due to `events`.
+pub fn Scanner.push(edit self, samples: [i16], edit events: List<Event>) {
+  for sample in samples { @state.add(sample, edit events) }
+}
+
+// Ends the capture, and adds the rest of its events. A strip that's still open is cut short.
+pub fn Scanner.finish(take self, edit events: List<Event>) {
+  // These zeros only move the last samples along. They're neither searched nor read.
+  for _ in 0..lag {
+    @state.recent.add(0)
+    @state.read(edit events)
+  }
+
+  @state.end_strip(is_whole: false, edit events)
+}
+
+fn State.add(edit self, sample: i16, edit events: List<Event>) {
+  @recent.add(sample)
+  @search.add(@recent.samples().last_items(training_size + 1))
+  @read(edit events)
+}
+
+// Moves reading on by one sample.
+fn State.read(edit self, edit events: List<Event>) {
+  @position += 1
+  if edit @strip is some(strip) and strip.frame_end == @position {
+    var frame: Frame = [0; block_bits], block = Output {}
+    frame.copy_from(@recent.samples()[..block_bits])
+    strip.detector.add(frame, edit block)
+    strip.frame_end += block_bits
+    if not block.bytes.is_empty() { events.push(:block(block)) }
+    if strip.detector.is_clearly_at_end() { @end_strip(is_whole: true, edit events) }
+  }
+
+  // By now the search has tried all of this start's rivals, and hasn't yet resumed.
+  if @search.best is some(winner) and winner.start + overlap == @position {
+    @end_strip(is_whole: false, edit events)
+    detector = Detector.new(winner.training)
+    events.push(:start(Start { at: winner.start, pulse: detector.pulse }))
+    @strip = OpenStrip { detector, frame_end: winner.start + preamble_bits + block_bits }
+  }
+}
+
+// Ends the open strip where reading has got to, if there is one.
+fn State.end_strip(edit self, is_whole: Bool, edit events: List<Event>) {
+  if @strip is not none { events.push(:end(End { at: @position, is_whole })) }
+  @strip = none
+}
