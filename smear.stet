@@ -179,6 +179,39 @@ pub fn decode(samples: [i16]) -> Output fails Problem {
   output
 }
 
+// A strip that was found in a capture. `end` is one past its last sample, and if it isn't whole, it
+// was cut short there.
+pub data Strip { start: Int, end: Int, is_whole: Bool, pulse: Pulse, output: Output }
+
+// Finds and reads every strip in a whole capture, including those that are cut short.
+pub fn scan(capture: [i16]) -> List<Strip> {
+  var scanning = Scanner.new(), events = List<Event>()
+  scanning.push(capture, edit events)
+  scanning.finish(edit events)
+  strips_of(events)
+}
+
+// Gathers the events of a whole capture.
+fn strips_of(events: [Event]) -> List<Strip> {
+  var strips = List<Strip>(), latest: Start? = none, output = Output {}
+  for event in events {
+    match event {
+      :start(start) => latest = start
+      :block(block) => {
+        output.bytes.extend(block.bytes)
+        output.doubtful.extend(block.doubtful)
+        output.patches.extend(block.patches)
+      }
+      :end(End { at: end, is_whole }) => {
+        Start { at: start, pulse } = latest else panic("a strip starts before it ends")
+        strips.push(Strip { start, end, is_whole, pulse, output: replace(edit output, Output {}) })
+      }
+    }
+  }
+
+  strips
+}
+
 // Returns the bits of a whole strip. The bytes are padded with zeros to a multiple of eight.
 pub fn encode(bytes: [u8]) -> List<Bool> {
   var bits = List<Bool>()

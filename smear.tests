@@ -442,3 +442,134 @@ test "a strip from the archive still reads" {
   channel = each(Channel.lorentzian(2.5, 30.0), Channel.gaussian(1.0, 30.0))
   expect decode(channel.read(archived_bits())) == Output { bytes: copy archived_bytes.bytes }
 }
+
+fn silence(size: Size) -> List<i16> { List.filled(size, i16(0)) }
+fn strip_a() -> List<i16> { peaked_head.read(encode(digits)) }
+fn strip_b() -> List<i16> { peaked_head.read(encode("Smeared!")) }
+
+const peaked_pulse = Pulse {
+  taps: [600.0, 1600.0, 1800.0, -1800.0, -1600.0, -600.0],
+  offset: 0.0,
+  noise: 0.0,
+}
+
+const plain_pulse = Pulse { taps: [1000.0, 0.0, 0.0, 0.0, 0.0, 0.0], offset: 0.0, noise: 0.0 }
+
+// A clean strip from the peaked head, with no doubts or patches.
+fn whole(start: Int, end: Int, bytes: [u8]) -> Strip {
+  Strip { start, end, is_whole: true, pulse: peaked_pulse, output: Output { bytes } }
+}
+
+fn cut(start: Int, end: Int, bytes: [u8]) -> Strip {
+  Strip { ..whole(start, end, bytes), is_whole: false }
+}
+
+// Scans by the one call, and checks that one sample at a time gives the same.
+fn scan_both_ways(capture: [i16]) -> List<Strip> {
+  var scanning = Scanner.new(), events = List<Event>()
+  for sample in capture { scanning.push([sample], edit events) }
+  scanning.finish(edit events)
+  strips = scan(capture)
+  expect strips_of(events) == strips
+  strips
+}
+
+// What a new reader gives for these samples, whether or not they're a whole strip.
+fn read_anew(samples: [i16]) -> Output {
+  var reader = Reader.new(), output = Output {}
+  reader.push(samples, edit output)
+  output
+}
+
+// The pulse that a reader learns from the 325 samples at `start`, if it accepts them.
+fn pulse_at(capture: [i16], start: Int) -> Pulse? {
+  if start + 325 > capture.size { return none }
+  var reader = Reader.new(), output = Output {}
+  reader.push(capture[start..start + 325], edit output) catch _ { return none }
+  reader.pulse()
+}
+
+test "a strip is found in the middle of silence" {
+  capture = silence(1000) + strip_a() + silence(500)
+  expect List.filled_by(20, n => 990 + n).filter(start => pulse_at(capture, start) is not none)
+    == [998, 999, 1000, 1001, 1002, 1003]
+  expect scan_both_ways(capture) == [whole(1000, 1715, digits)]
+}
+
+test "strips that are back to back each learn their own pulse" {
+  third = Channel { taps: [-1000.0], offset: 5000.0 }.read(encode("Smeared!"))
+  pulse = Pulse { taps: [-1000.0, 0.0, 0.0, 0.0, 0.0, 0.0], offset: 5000.0, noise: 0.0 }
+  expect scan_both_ways(strip_a() + peaked_head.read(encode("")) + third) == [
+    whole(0, 715, digits),
+    whole(715, 1105, ""),
+    Strip { ..whole(1105, 1560, "Smeared!"), pulse },
+  ]
+}
+
+test "a strip that's recorded over is cut short, even in its preamble" {
+  expect scan_both_ways(strip_a()[..600] + strip_b())
+    == [cut(0, 610, digits.bytes[..24]), whole(600, 1055, "Smeared!")]
+
+  // The first pulse still comes from 325 samples, though the last 65 are the second strip's.
+  capture = strip_a()[..260] + strip_b()
+  pulse = pulse_at(capture, 0) else panic("most of the preamble is there")
+  expect scan_both_ways(capture)
+    == [Strip { ..cut(0, 270, ""), pulse }, whole(260, 715, "Smeared!")]
+}
+
+test "a strip may end whole with the next one's tenth sample, and no later" {
+  expect scan_both_ways(strip_a()[..705] + strip_b())
+    == [whole(0, 715, digits), whole(705, 1160, "Smeared!")]
+  expect scan_both_ways(strip_a()[..704] + strip_b())
+    == [cut(0, 714, digits.bytes[..32]), whole(704, 1159, "Smeared!")]
+}
+
+// The digits through the plain head, with the samples from 660 to `last` negated, and then silence.
+fn with_misread_postamble(last: Int) -> List<i16> {
+  var samples = plain_head.read(encode(digits))
+  for n in 660..=last { samples[n] = -samples[n] }
+  samples + silence(200)
+}
+
+test "a scanned strip is whole with four bits of its postamble misread" {
+  expect scan_both_ways(with_misread_postamble(663))
+    == [Strip { ..whole(0, 715, digits), pulse: plain_pulse }]
+}
+
+test "a scanned strip runs on into blank tape with five bits of its postamble misread" {
+  capture = with_misread_postamble(664)
+  output = read_anew(capture)
+  expect scan_both_ways(capture) == [Strip { ..cut(0, 915, ""), pulse: plain_pulse, output }]
+  expect output.bytes.size == 64 and output.bytes.starts_with(digits)
+  expect output.doubtful == whole_blocks(5, 7)
+}
+
+test "a later strip's doubts and patches count from its own first block" {
+  var damaged = strip_a()
+  damaged[470..570].fill(0)
+  output = Output {
+    bytes: replaced(16, "36f7f67fe7a23bf9137eb38d5747"),
+    doubtful: whole_blocks(2, 3),
+    patches: [Patch { block: 2, start: 14, pattern: 0b1 }],
+  }
+
+  expect scan_both_ways(strip_b() + silence(77) + damaged)
+    == [whole(0, 455, "Smeared!"), Strip { ..whole(532, 1247, ""), output }]
+}
+
+test "a capture with no whole preamble has no strip" {
+  capture = each(
+    silence(0),
+    silence(10_000),
+    List.filled(10_000, i16(-32_768)),
+    copy strip_a()[400..],
+    copy strip_a()[..324],
+  )
+
+  expect scan_both_ways(capture).is_empty()
+}
+
+test "a strip is cut short at the capture's end" {
+  expect scan_both_ways(strip_a()[..325]) == [cut(0, 325, "")]
+  expect scan_both_ways(strip_a()[..714]) == [cut(0, 714, digits.bytes[..32])]
+}
