@@ -1,5 +1,6 @@
 import codec
 import random
+import ./core/trellis { Trellis }
 import ./simulation { Channel }
 
 test "a strip has a preamble, a block for every eight bytes and a postamble" (bytes: List<u8>) {
@@ -572,4 +573,154 @@ test "a capture with no whole preamble has no strip" {
 test "a strip is cut short at the capture's end" {
   expect scan_both_ways(strip_a()[..325]) == [cut(0, 325, "")]
   expect scan_both_ways(strip_a()[..714]) == [cut(0, 714, digits.bytes[..32])]
+}
+
+// A slow and obvious scanner, which has the whole capture at hand and trains anew at every start.
+fn plain_scan(capture: [i16]) -> List<Strip> {
+  starts = plain_starts(capture)
+  var strips = List<Strip>()
+  for n, (start, pulse) in starts {
+    limit = if starts.get(n + 1) is some((next, _)) { next + 10 } else { capture.size }
+    found = plain_whole_end(capture, start, limit)
+    end = found else limit
+    output = read_anew(capture[start..end])
+    strips.push(Strip { start, end, is_whole: found is not none, pulse, output })
+  }
+
+  strips
+}
+
+fn plain_starts(capture: [i16]) -> List<(Int, Pulse)> {
+  var starts = List<(Int, Pulse)>(), first = 0
+  while first < capture.size {
+    if pulse_at(capture, first) is none {
+      first += 1
+      continue
+    }
+
+    rivals = List.filled_by(6, n => first + n).filter_map(at => (at, try pulse_at(capture, at)))
+    winner = rivals.min_by(((at, pulse)) => (pulse.noise, -at)) else panic("the first is there")
+    starts.push(winner)
+    first = winner.0 + 65
+  }
+
+  starts
+}
+
+fn frame_at(capture: [i16], at: Int) -> Frame {
+  var frame: Frame = [0; 65]
+  frame.copy_from(capture[at..at + 65])
+  frame
+}
+
+fn plain_whole_end(capture: [i16], start: Int, limit: Int) -> Int? {
+  var training = Training.new()
+  for at in start..start + 325 by 65 { training.add(frame_at(capture, at)) }
+
+  scale = training.scale()
+  postamble = copy encode("")[325..]
+  var paths = Trellis.new(scale.taps)
+  for end in start + 390..=limit by 65 {
+    paths.advance(scale.apply(frame_at(capture, end - 65)))
+    bits = paths.latest_bits()
+    if List.filled_by(60, n => n).count(n => ((bits >> n) & 1 == 1) != postamble[n]) <= 4 {
+      return end
+    }
+  }
+
+  none
+}
+
+// Strips from all kinds of heads, which may be faint, damaged or recorded over, and gaps between.
+fn any_capture(seed: Int) -> List<i16> {
+  var rng = random.new(seed), capture = List<i16>()
+  for _ in 0..rng.between(1, 4) {
+    snr = [0.0, 1.0, 6.0, 12.0, 30.0][rng.below(5)]
+    channel = [
+      Channel.lorentzian(2.5, snr),
+      Channel.gaussian(1.0, snr),
+      Channel { taps: List.filled(rng.below(6), 0.0) + [-1000.0], offset: 5000.0 },
+      Channel { taps: List.filled_by(6, _ => F64(rng.between(-30_000, 30_000))) },
+    ][rng.below(4)]
+
+    gap = Channel { ..channel, taps: [] }
+    if rng.chance(0.5) {
+      capture.extend(gap.read(List.filled(rng.below(200), false), seed))
+    }
+
+    var strip = channel.read(encode(rng.bytes(rng.below(33))), rng.below(1000))
+    if rng.chance(0.3) {
+      at = rng.below(strip.size - 40)
+      strip[at..at + 40].fill([i16(0), 32_767, -32_768][rng.below(3)])
+    }
+
+    if rng.chance(0.1) { _ = strip.remove(rng.below(strip.size)) }
+    lost = [0, 0, rng.below(16), rng.below(strip.size)][rng.below(4)]
+    capture.extend(strip[..strip.size - lost])
+  }
+
+  capture
+}
+
+test "a scan finds what a plain version does" (seed: Int) {
+  capture = any_capture(seed)
+  expect scan(capture) == plain_scan(capture)
+}
+
+test "splitting a capture never changes what's reported" (sizes: List<u8>, seed: Int) {
+  capture = any_capture(seed)
+  var at_once = Scanner.new(), expected = List<Event>()
+  at_once.push(capture, edit expected)
+
+  // This caller clears the events after each piece.
+  var split = Scanner.new(), events = List<Event>(), seen = List<Event>(), at = 0
+  for size in sizes {
+    end = min(at + size, capture.size)
+    split.push(capture[at..end], edit events)
+    seen.extend(events)
+    events.clear()
+    at = end
+  }
+
+  split.push(capture[at..], edit events)
+  expect seen + events == expected
+
+  at_once.finish(edit expected)
+  split.finish(edit events)
+  expect seen + events == expected
+}
+
+test "a clean strip is found and reads back, whatever the pulse, if it has some run-out" (
+  bytes: List<u8>,
+  taps: [SmallTap; 6],
+  offset: SmallTap,
+  lead: u8,
+) {
+  if taps.all(tap => tap == 0) { return }  // This head has no preamble to find.
+
+  // The head stays on the tape, which is all zeros around the strip.
+  channel = Channel { taps: taps.map(tap => F64(tap)), offset: F64(offset) }
+  bits = encode(bytes)
+  [strip] = scan(channel.read(List.filled(lead, false) + bits + [false; 5])) else {
+    panic("there isn't just one strip")
+  }
+
+  expect strip.is_whole and 0 <= strip.start - lead <= 5 and strip.end - strip.start == bits.size
+  expect strip.output.bytes == bytes + List.filled(bytes.size.round_up(8) - bytes.size, u8(0))
+}
+
+test "data that imitates a postamble or a preamble fools a scanner, but not a reader" {
+  ending = written_as(layout.postamble.payload, 2)
+  expect decode(peaked_head.read(encode(ending))).bytes == ending
+  expect scan(peaked_head.read(encode(ending))) == [whole(0, 390, "")]
+
+  var starting = List<u8>()
+  for number, bits in layout.preamble.chunks(65) {
+    payload = List.filled_by(64, at => u64(bits[at]) << at).sum()
+    starting.put_le64(layout.scramble(payload, number))
+  }
+
+  expect decode(peaked_head.read(encode(starting))).bytes == starting
+  expect scan(peaked_head.read(encode(starting))).map(strip => (strip.start, strip.end))
+    == [(0, 335), (325, 715)]
 }
