@@ -1,7 +1,7 @@
-// Times the reader on simulated strips, and counts its mistakes.
+// Times the reader on simulated strips, and counts its mistakes. Then times the scanner.
 
 import random
-import smear { Output, Reader }
+import smear { Event, Output, Reader, Scanner }
 import ../simulation { Channel }
 
 const strip_bytes = 4_000_000
@@ -25,6 +25,47 @@ fn speed(samples: [i16]) -> F64 {
   }
 
   best
+}
+
+// The same, for scanning a capture.
+fn scan_speed(capture: [i16]) -> F64 {
+  var best = 0.0
+  for _ in 0..5 {
+    start = Clock.monotonic()
+    var scanner = Scanner.new(), events = List<Event>()
+    for chunk in capture.chunks(chunk_size) {
+      scanner.push(chunk, edit events)
+      events.clear()
+    }
+
+    scanner.finish(edit events)
+    best = max(best, F64(capture.size) / (Clock.monotonic() - start).float_seconds() / 1e6)
+  }
+
+  best
+}
+
+fn repeated(samples: [i16], size: Size) -> List<i16> {
+  List.filled_by(size, at => samples[at % samples.size])
+}
+
+// Compares scanning each capture with reading a sound strip of as many samples.
+fn report_scans(channel: Channel, samples: [i16]) {
+  reading = speed(samples)
+  empty = channel.read(smear.encode(""))
+  blank = List.filled(samples.size, false)
+  print_row("Scanning", ["strips", "Msample/s", "slowdown"])
+  for (name, capture) in [
+    ("One long strip", copy samples),
+    ("Strips with no data", repeated(empty, samples.size)),
+    ("Preambles cut at 240", repeated(empty[..240], samples.size)),
+    ("A strip that runs on", empty[..325] + repeated([0], samples.size - 325)),
+    ("Noise", Channel { taps: [], noise: 4000.0 }.read(blank)),
+    ("Silence", repeated([0], samples.size)),
+  ] {
+    (strips, scanning) = (smear.scan(capture).size, scan_speed(capture))
+    print_row(name, [strips.with_commas(), scanning.to_fixed(0), (reading / scanning).to_fixed(1)])
+  }
 }
 
 fn wrong_bits(sent: [u8], got: [u8]) -> Int {
@@ -93,4 +134,7 @@ fn main() {
   report("The first, dropouts", bytes, spliced(samples, silence.read(bits, 1), 100))
   report("The first, bursts", bytes, spliced(samples, burst.read(bits, 1), 100))
   report("The first, mostly blank", bytes, spliced(samples, silence.read(bits, 1), 1900))
+
+  Console.print("")
+  report_scans(channel, samples)
 }
