@@ -1,6 +1,6 @@
 // Learns the pulse from the preamble, and scales samples to the range that the detector works in.
 
-part proofs/rounding
+part proofs/rounding, proofs/sliding
 
 import arrays
 import ./layout { block_bits, memory, preamble_bits, preamble_frames }
@@ -37,9 +37,16 @@ pub type Training {
   total: Sum = 0,
   squares: Int = 0,
   correlations: [Sum; tap_count] = [0; tap_count],
+  past: ProofOnly<List<i16>> = proof_only([]),
 }
   claim @frames <= preamble_frames
   claim sums_fit(@total, @squares, @correlations, @frames * block_bits)
+  // Whether samples were added or slid in, the sums are the same.
+  claim @past.size == max(@frames * block_bits - memory, 0)
+  claim are_sums_of(@past, @total, @squares, @correlations)
+
+// The samples that the sums are over. The preamble's first five aren't among them.
+pub spec fn Training.samples(self) -> [i16] { @past }
 
 const max_raw = 1 << 15
 type Sum = i32 where -preamble_bits * max_raw <= it <= preamble_bits * max_raw
@@ -57,14 +64,19 @@ pub fn Training.is_complete(self) -> Bool { @frames == preamble_frames }
 pub fn Training.add(edit self, frame: Frame) {
   require not @is_complete()
   claim @frames == old @frames + 1
+  claim @samples() == (old self).samples() + frame[if old @frames == 0 { memory } else { 0 }..]
 
+  spec first = if @frames == 0 { memory } else { 0 }
   for i, sample in frame {
     // Each sum is bounded by the number of samples so far.
     invariant sums_fit(@total, @squares, @correlations, @frames * block_bits + i)
+    invariant are_sums_of(@past + frame[min(first, i)..i], @total, @squares, @correlations)
 
     at = @frames * block_bits + i
     if at < memory { continue }
 
+    proof sums_grow(@past + frame[first..i], sample)
+    prove @past + frame[first..i + 1] == @past + frame[first..i] + [sample]
     value = i32(sample)
     @total += value
     @squares += value * value
@@ -73,28 +85,50 @@ pub fn Training.add(edit self, frame: Frame) {
     }
   }
 
+  @past = proof_only(@past + frame[first..])
   @frames += 1
 }
 
 // What a preamble's worth of zeros comes to.
-pub fn Training.of_silence() -> Training { Training { frames: preamble_frames } }
+pub fn Training.of_silence() -> Training {
+  claim result.is_complete() and every sample in result.samples() { sample == 0 }
+
+  spec zeros = List.filled(training_size, i16(0))
+  proof silence_adds_nothing(zeros)
+  Training { frames: preamble_frames, past: proof_only(zeros) }
+}
 
 // Moves the preamble's start one sample on, for a sixth of the products that training anew would
 // take. The first of these samples is the one that's left behind, and the last is the new one.
 pub simd fn Training.slide(edit self, samples: [i16]) {
-  require @is_complete() and samples.size == training_size + 1
+  proved require @is_complete() and samples.size == training_size + 1
+  proved require @samples() == samples[..training_size]
+  claim @is_complete() and @samples() == samples[1..]
 
+  proof sums_slide(samples)
+  proof sums_are_bounded(samples[1..])
   (leaving, entering) = (i32(samples[0]), i32(samples[training_size]))
   @total += entering - leaving
   @squares += entering * entering - leaving * leaving
 
   // Each tap now pairs samples and bits as the next one did, except at the two ends. The bits there
   // are among the zeros that the preamble starts and ends with.
-  for k in 0..memory { @correlations[k] = @correlations[k + 1] + leaving - entering }
+  for k in 0..memory {
+    invariant every done in 0..k { @correlations[done] == correlation(samples[1..], done) }
+    invariant every left in k..tap_count { @correlations[left] == old @correlations[left] }
+
+    @correlations[k] = @correlations[k + 1] + leaving - entering
+  }
 
   var last: i32 = 0
-  for n in 0..training_size { last += i32(samples[n + 1]) * i32(preamble_signs[n]) }
+  for n in 0..training_size {
+    invariant last == correlation(samples[1..n + 1], memory)
+
+    last += i32(samples[n + 1]) * i32(preamble_signs[n])
+  }
+
   @correlations[memory] = last
+  @past = proof_only(samples[1..])
 }
 
 const preamble_signs: [i16; preamble_bits] =

@@ -74,13 +74,17 @@ test "the least that a pulse can explain beyond half of the variance is enough" 
   expect train(with_exact_noise([9000.0, 1.0], 9000, 0.0)).found_preamble()
 }
 
+fn Training.sums(self) -> (Size, Sum, Int, [Sum; tap_count]) {
+  (@frames, @total, @squares, @correlations)
+}
+
 // Slides in from silence, and compares each start with training on its samples.
 fn slides_exactly(capture: [i16]) -> Bool {
   samples = List.filled(preamble_bits, i16(0)) + capture
   var training = Training.of_silence()
   for start in 1..=capture.size {
     training.slide(samples[start + memory - 1..start + preamble_bits])
-    if training != train(samples[start..start + preamble_bits]) { return false }
+    if training.sums() != train(samples[start..start + preamble_bits]).sums() { return false }
   }
 
   true

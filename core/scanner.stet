@@ -5,7 +5,7 @@
 
 import ./detector { Detector, Output }
 import ./layout { block_bits, preamble_bits }
-import ./pulse { Frame, Pulse, training_size }
+import ./pulse { Frame, Pulse }
 import ./recent { Recent }
 import ./search { Search }
 
@@ -29,19 +29,33 @@ pub data End { at: Int, is_whole: Bool }
 // patch count from its strip's first block.
 pub type Event = start(Start) | block(Output) | end(End)
 
-// The strip that's being read, and where its next frame ends.
-type OpenStrip { detector: Detector, frame_end: Int }
+// The strip that's being read.
+type OpenStrip { start: Size, detector: Detector }
+
+fn OpenStrip.next_frame_end(self) -> Int {
+  @start + preamble_bits + (@detector.frames + 1) * block_bits
+}
 
 // Scans one capture, a piece at a time. It's made of fixed arrays, and holds nothing on the heap.
 pub unique type Scanner { state: State }
+  claim @state.is_sound()
 
 type State {
   recent: Recent,
   search: Search,
 
-  // Reading has dealt with the samples before this one.
-  position: Int = -lag,
+  // How many samples `recent` has been given, including those that finishing adds.
+  taken: Size = 0,
   strip: OpenStrip? = none,
+}
+
+// Reading has dealt with the samples before this one.
+fn State.position(self) -> Int { @taken - lag }
+
+spec fn State.is_sound(self) -> Bool {
+  @recent.capture().size == @taken
+    and @search.seen == @taken
+    and @search.has_followed(@recent.capture())
 }
 
 pub fn Scanner.new() -> Scanner {
@@ -50,7 +64,11 @@ pub fn Scanner.new() -> Scanner {
 
 // Takes the capture's next samples, and adds what's now due to `events`.
 pub fn Scanner.push(edit self, samples: [i16], edit events: List<Event>) {
-  for sample in samples { @state.add(sample, edit events) }
+  for sample in samples {
+    invariant @state.is_sound()
+
+    @state.add(sample, edit events)
+  }
 }
 
 // Ends the capture, and adds the rest of its events. A strip that's still open is cut short.
@@ -65,34 +83,40 @@ pub fn Scanner.finish(take self, edit events: List<Event>) {
 }
 
 fn State.add(edit self, sample: i16, edit events: List<Event>) {
+  proved require @is_sound()
+  claim @is_sound()
+
   @recent.add(sample)
-  @search.add(@recent.samples().last_items(training_size + 1))
+  @search.add(@recent)
   @read(edit events)
 }
 
 // Moves reading on by one sample.
 fn State.read(edit self, edit events: List<Event>) {
-  @position += 1
-  if edit @strip is some(strip) and strip.frame_end == @position {
+  claim @taken == old @taken + 1
+  claim identical((@recent, @search), (old @recent, old @search))
+
+  @taken += 1
+  position = @position()
+  if edit @strip is some(strip) and strip.next_frame_end() == position {
     var frame: Frame = [0; block_bits], block = Output {}
     frame.copy_from(@recent.samples()[..block_bits])
     strip.detector.add(frame, edit block)
-    strip.frame_end += block_bits
     if not block.bytes.is_empty() { events.push(:block(block)) }
     if strip.detector.is_clearly_at_end() { @end_strip(is_whole: true, edit events) }
   }
 
   // By now the search has tried all of this start's rivals, and hasn't yet resumed.
-  if @search.best is some(winner) and winner.start + overlap == @position {
+  if @search.best is some(winner) and winner.start + overlap == position {
     @end_strip(is_whole: false, edit events)
     detector = Detector.new(winner.training)
     events.push(:start(Start { at: winner.start, pulse: detector.pulse }))
-    @strip = OpenStrip { detector, frame_end: winner.start + preamble_bits + block_bits }
+    @strip = OpenStrip { start: winner.start, detector }
   }
 }
 
 // Ends the open strip where reading has got to, if there is one.
 fn State.end_strip(edit self, is_whole: Bool, edit events: List<Event>) {
-  if @strip is not none { events.push(:end(End { at: @position, is_whole })) }
+  if @strip is not none { events.push(:end(End { at: @position(), is_whole })) }
   @strip = none
 }

@@ -1,7 +1,8 @@
 // Tries each sample of a capture as the start of a strip.
 
 import ./layout { block_bits, memory, preamble_bits }
-import ./pulse { Training }
+import ./pulse { Training, training_size }
+import ./recent { Recent, lie_at }
 
 // A start that's a little off still fits a shifted pulse, so this many after the first acceptable
 // one compete with it.
@@ -11,11 +12,11 @@ const rivals = memory
 const pause = block_bits
 
 // A start that a reader would accept, and what it would learn there.
-pub data Candidate { start: Int, training: Training }
+pub data Candidate { start: Size, training: Training }
 
 pub type Search {
-  // The latest start that has all of its samples. Before the capture, there's silence.
-  start: Int = -preamble_bits,
+  // How many samples have been seen, and the training on the latest.
+  pub readonly seen: Size = 0,
   training: Training = Training.of_silence(),
 
   // The latest winner, or the best so far until `last_rival` has been tried.
@@ -23,19 +24,42 @@ pub type Search {
   last_rival: Int = -1,
 }
 
-pub fn Search.new() -> Search { Search {} }
+// Whether this is the training that a reader would have, after the 325 samples from `start` on.
+spec fn is_trained_at(training: Training, capture: [i16], start: Int) -> Bool {
+  training.is_complete() and lie_at(training.samples(), capture, start + 5)
+}
 
-// Tries the next start. The samples are the capture's latest 321, of which only the last is new.
-pub fn Search.add(edit self, samples: [i16]) {
-  @start += 1
-  @training.slide(samples)
-  if @start < 0 or not @training.found_preamble() { return }
+// Whether the search has seen the start of this capture, and a reader would accept its best start.
+pub spec fn Search.has_followed(self, capture: [i16]) -> Bool {
+  is_trained_at(@training, capture, @seen - 325)
+    and if @best is some(best) {
+      best.start + 325 <= @seen
+        and is_trained_at(best.training, capture, best.start)
+        and best.training.found_preamble()
+    }
+}
 
-  if @best is some(best) and @start < best.start + pause {
-    if @start > @last_rival or @training.noise() > best.training.noise() { return }
+pub fn Search.new() -> Search {
+  claim result.seen == 0 and result.has_followed([])
+
+  Search {}
+}
+
+// Tries the start that the capture's latest sample completes.
+pub fn Search.add(edit self, latest: Recent) {
+  proved require @has_followed(latest.capture()) and latest.capture().size == @seen + 1
+  claim @has_followed(latest.capture()) and @seen == old @seen + 1
+
+  @seen += 1
+  @training.slide(latest.samples().last_items(training_size + 1))
+  start = Size.of(@seen - preamble_bits) else return
+  if not @training.found_preamble() { return }
+
+  if @best is some(best) and start < best.start + pause {
+    if start > @last_rival or @training.noise() > best.training.noise() { return }
   } else {
-    @last_rival = @start + rivals
+    @last_rival = start + rivals
   }
 
-  @best = Candidate { start: @start, training: @training }
+  @best = Candidate { start, training: @training }
 }

@@ -2,10 +2,10 @@ import ../simulation { Channel }
 
 // The starts that win. Any rival comes within five starts, and no other winner does.
 fn winners(capture: [i16]) -> List<Int> {
-  samples = List.filled(320, i16(0)) + capture
-  var search = Search.new(), starts = List<Int>()
-  for at in 0..capture.size {
-    search.add(samples[at..at + 321])
+  var latest = Recent.new(), search = Search.new(), starts = List<Int>()
+  for sample in capture {
+    latest.add(sample)
+    search.add(latest)
     best = search.best else continue
     if starts.last() is some(last) and best.start <= last + 5 { _ = starts.pop() }
     starts.push(best.start)
