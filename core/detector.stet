@@ -39,6 +39,9 @@ pub type Detector {
   claim if @frames > 0 { @held == @trellis.samples()[(@frames - 1) * block_bits..] }
   claim @flatness.samples().size == @frames * block_bits
 
+// Every sample that the detector has been given, before scaling.
+pub spec fn Detector.samples(self) -> [i16] { @flatness.samples() }
+
 // Whether the window has this block's samples, and its bits from the block on are those of a path
 // that explains all the samples so far with the least squared error.
 spec fn Detector.is_best_at(self, window: Window, number: Int) -> Bool {

@@ -3,6 +3,8 @@
 // The search tries a start as soon as it has the 325 samples from there on. Reading follows further
 // behind than that, so it never goes past the place where a later strip cuts this one short.
 
+part proofs/events
+
 import ./detector { Detector, Output }
 import ./layout { block_bits, preamble_bits }
 import ./pulse { Frame, Pulse }
@@ -39,6 +41,10 @@ fn OpenStrip.next_frame_end(self) -> Int {
 // Scans one capture, a piece at a time. It's made of fixed arrays, and holds nothing on the heap.
 pub unique type Scanner { state: State }
   claim @state.is_sound()
+  // The open strip has given out just the blocks whose parity bit is 400 samples back, or more.
+  claim if @state.place() is :inside(start, blocks) {
+    blocks == max(@state.taken - 400 - start - 325, 0) / 65
+  }
 
 type State {
   recent: Recent,
@@ -53,48 +59,97 @@ type State {
 fn State.position(self) -> Int { @taken - lag }
 
 spec fn State.is_sound(self) -> Bool {
-  @recent.capture().size == @taken
-    and @search.seen == @taken
-    and @search.has_followed(@recent.capture())
+  @search.seen == @taken and @recent.capture().size == @taken and @is_reading_well()
+}
+
+// The open strip's detector has had the frames of its own samples so far, and nothing else.
+spec fn State.is_reading_well(self) -> Bool {
+  @search.has_followed(@recent.capture())
+    and if @strip is some(strip) {
+      strip.start < @position()
+        and strip.detector.frames == max(@position() - strip.start - 325, 0) / 65
+        and recent.lie_at(strip.detector.samples(), @recent.capture(), strip.start + 325)
+    }
 }
 
 pub fn Scanner.new() -> Scanner {
+  claim result.state.place() == :between and result.state.recent.capture().is_empty()
+
   Scanner { state: State { recent: Recent.new(), search: Search.new() } }
 }
 
 // Takes the capture's next samples, and adds what's now due to `events`.
 pub fn Scanner.push(edit self, samples: [i16], edit events: List<Event>) {
-  for sample in samples {
-    invariant @state.is_sound()
+  claim @state.recent.capture() == (old @state).recent.capture() + samples
+  claim leads((old @state).place(), old events, events, @state.place())
 
+  // Each end comes out 335 samples after its strip's last.
+  claim ends_lie(events, old events.size, old @state.taken + 1 - 335, @state.taken - 335)
+
+  for at, sample in samples {
+    invariant @state.is_sound()
+    invariant @state.recent.capture() == (old @state).recent.capture() + samples[..at]
+    invariant leads((old @state).place(), old events, events, @state.place())
+    invariant ends_lie(events, old events.size, old @state.taken + 1 - 335, @state.taken - 335)
+
+    spec middle = @state.place()
+    spec during = events
     @state.add(sample, edit events)
+    proof leads_on((old @state).place(), old events, middle, during, events, @state.place())
   }
 }
 
 // Ends the capture, and adds the rest of its events. A strip that's still open is cut short.
 pub fn Scanner.finish(take self, edit events: List<Event>) {
+  // No strip is left open, and none runs past the capture's end.
+  claim leads((old @state).place(), old events, events, :between)
+  claim ends_lie(events, old events.size, old @state.taken + 1 - 335, old @state.taken)
+
+  var state = take @state
+
   // These zeros only move the last samples along. They're neither searched nor read.
-  for _ in 0..lag {
-    @state.recent.add(0)
-    @state.read(edit events)
+  for added in 0..lag {
+    invariant state.taken == old @state.taken + added and state.recent.capture().size == state.taken
+    invariant state.is_reading_well()
+    invariant leads((old @state).place(), old events, events, state.place())
+    invariant ends_lie(events, old events.size, old @state.taken + 1 - 335, state.position())
+
+    spec middle = state.place()
+    spec during = events
+    state.recent.add(0)
+    state.read(edit events)
+    proof leads_on((old @state).place(), old events, middle, during, events, state.place())
   }
 
-  @state.end_strip(is_whole: false, edit events)
+  spec middle = state.place()
+  spec during = events
+  state.end_strip(is_whole: false, edit events)
+  proof leads_on((old @state).place(), old events, middle, during, events, :between)
 }
 
 fn State.add(edit self, sample: i16, edit events: List<Event>) {
   proved require @is_sound()
-  claim @is_sound()
+  claim @is_sound() and @recent.capture() == (old @recent).capture() + [sample]
+  claim leads((old self).place(), old events, events, @place())
+  claim ends_lie(events, old events.size, @position(), @position())
 
   @recent.add(sample)
   @search.add(@recent)
   @read(edit events)
 }
 
-// Moves reading on by one sample.
+// Moves reading on by one sample, now that `recent` has one more.
 fn State.read(edit self, edit events: List<Event>) {
-  claim @taken == old @taken + 1
+  proved require @is_reading_well() and @recent.capture().size == @taken + 1
+  claim @is_reading_well() and @taken == old @taken + 1
   claim identical((@recent, @search), (old @recent, old @search))
+  claim leads((old self).place(), old events, events, @place())
+  claim ends_lie(events, old events.size, @position(), @position())
+
+  // A strip learns from the 325 samples at its own start.
+  claim every Detector.new(training) returned _ {
+    @strip is some(strip) and search.is_trained_at(training, @recent.capture(), strip.start)
+  }
 
   @taken += 1
   position = @position()

@@ -25,7 +25,7 @@ pub type Search {
 }
 
 // Whether this is the training that a reader would have, after the 325 samples from `start` on.
-spec fn is_trained_at(training: Training, capture: [i16], start: Int) -> Bool {
+pub spec fn is_trained_at(training: Training, capture: [i16], start: Int) -> Bool {
   training.is_complete() and lie_at(training.samples(), capture, start + 5)
 }
 
