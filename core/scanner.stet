@@ -3,7 +3,7 @@
 // The search tries a start as soon as it has the 325 samples from there on. Reading follows further
 // behind than that, so it never goes past the place where a later strip cuts this one short.
 
-part proofs/events
+part proofs/events, proofs/pieces
 
 import ./detector { Detector, Output }
 import ./layout { block_bits, preamble_bits }
@@ -80,6 +80,7 @@ pub fn Scanner.new() -> Scanner {
 
 // Takes the capture's next samples, and adds what's now due to `events`.
 pub fn Scanner.push(edit self, samples: [i16], edit events: List<Event>) {
+  claim identical(some(@progress(events)), replayed((old self).progress(old events), samples))
   claim @state.recent.capture() == (old @state).recent.capture() + samples
   claim leads((old @state).place(), old events, events, @state.place())
 
@@ -88,6 +89,10 @@ pub fn Scanner.push(edit self, samples: [i16], edit events: List<Event>) {
 
   for at, sample in samples {
     invariant @state.is_sound()
+    invariant identical(
+      some(@progress(events)),
+      replayed((old self).progress(old events), samples[..at]),
+    )
     invariant @state.recent.capture() == (old @state).recent.capture() + samples[..at]
     invariant leads((old @state).place(), old events, events, @state.place())
     invariant ends_lie(events, old events.size, old @state.taken + 1 - 335, @state.taken - 335)
