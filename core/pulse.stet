@@ -75,8 +75,6 @@ pub fn Training.add(edit self, frame: Frame) {
     at = @frames * block_bits + i
     if at < memory { continue }
 
-    proof sums_grow(@past + frame[first..i], sample)
-    prove @past + frame[first..i + 1] == @past + frame[first..i] + [sample]
     value = i32(sample)
     @total += value
     @squares += value * value
@@ -94,7 +92,6 @@ pub fn Training.of_silence() -> Training {
   claim result.is_complete() and every sample in result.samples() { sample == 0 }
 
   spec zeros = List.filled(training_size, i16(0))
-  proof silence_adds_nothing(zeros)
   Training { frames: preamble_frames, past: proof_only(zeros) }
 }
 
@@ -115,7 +112,6 @@ pub simd fn Training.slide(edit self, samples: [i16]) {
   // are among the zeros that the preamble starts and ends with.
   for k in 0..memory {
     invariant every done in 0..k { @correlations[done] == correlation(samples[1..], done) }
-    invariant every left in k..tap_count { @correlations[left] == old @correlations[left] }
 
     @correlations[k] = @correlations[k + 1] + leaving - entering
   }

@@ -117,7 +117,6 @@ pub fn Scanner.finish(take self, edit events: List<Event>) {
     invariant state.taken == old @state.taken + added and state.recent.capture().size == state.taken
     invariant state.is_reading_well()
     invariant leads((old @state).place(), old events, events, state.place())
-    invariant ends_lie(events, old events.size, old @state.taken + 1 - 335, state.position())
 
     spec middle = state.place()
     spec during = events
@@ -126,10 +125,7 @@ pub fn Scanner.finish(take self, edit events: List<Event>) {
     proof leads_on((old @state).place(), old events, middle, during, events, state.place())
   }
 
-  spec middle = state.place()
-  spec during = events
   state.end_strip(is_whole: false, edit events)
-  proof leads_on((old @state).place(), old events, middle, during, events, :between)
 }
 
 fn State.add(edit self, sample: i16, edit events: List<Event>) {

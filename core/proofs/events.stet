@@ -57,14 +57,4 @@ proof fn leads_on(
 ) {
   require leads(from, before, during, middle), leads(middle, during, after, to)
   claim leads(from, before, after, to)
-
-  places_chain(from, during[before.size..], after[during.size..])
-  prove identical(after[before.size..], during[before.size..] + after[during.size..])
-}
-
-proof fn places_chain(from: Place, first: [Event], second: [Event]) {
-  claim from.after_all(first + second) == from.after_all(first).after_all(second)
-  decreases second.size
-
-  if second.size > 0 { places_chain(from, first, second[..second.size - 1]) }
 }

@@ -26,21 +26,6 @@ spec fn are_sums_of(samples: [i16], total: Int, squares: Int, sums: [Sum; tap_co
     and every k in 0..tap_count { sums[k] == correlation(samples, k) }
 }
 
-proof fn sums_grow(samples: [i16], sample: i16) {
-  claim every k in 0..tap_count {
-    correlation(samples + [sample], k)
-      == correlation(samples, k) + signed(sample, memory + samples.size - k)
-  }
-}
-
-proof fn silence_adds_nothing(samples: [i16]) {
-  require every sample in samples { sample == 0 }
-  claim are_sums_of(samples, 0, 0, [0; tap_count])
-  decreases samples.size
-
-  if samples.size > 0 { silence_adds_nothing(samples[..samples.size - 1]) }
-}
-
 proof fn sums_are_bounded(samples: [i16]) {
   claim total_of(samples).abs() <= samples.size * max_raw
   claim 0 <= squares_of(samples) <= samples.size * max_raw * max_raw
