@@ -147,9 +147,16 @@ fn State.read(edit self, edit events: List<Event>) {
   claim leads((old self).place(), old events, events, @place())
   claim ends_lie(events, old events.size, @position(), @position())
 
-  // A strip learns from the 325 samples at its own start.
+  // A strip learns from the 325 samples at its own start, and a reader would accept them.
   claim every Detector.new(training) returned _ {
-    @strip is some(strip) and search.is_trained_at(training, @recent.capture(), strip.start)
+    training.found_preamble()
+      and @strip is some(strip)
+      and search.is_trained_at(training, @recent.capture(), strip.start)
+  }
+
+  // Even the frame that ends a strip is the one that reading has just passed.
+  claim every Detector.add(_, frame, _) returned _ {
+    recent.lie_at(frame, @recent.capture(), @position() - 65)
   }
 
   @taken += 1

@@ -2,7 +2,8 @@
 
 part of scanner
 
-// Where a caller stands, going by the events that it has seen.
+// Where a caller stands, going by the events that it has seen. Inside a strip, it knows the strip's
+// start, and how many blocks have come.
 spec type Place = between | inside(Int, Int) | confused
 
 // A strip starts only when none is open. It ends once, after as many blocks as a reader would give
