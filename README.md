@@ -2,7 +2,8 @@
 Recovers tightly packed bits from a magnetic strip, where each bit's signal bleeds into the samples
 of its neighbors. A reader learns the pulse from a preamble, finds the likeliest bits by the Viterbi
 algorithm, and patches a block whose parity fails with the most plausible short error pattern. Bytes
-and doubtful positions stream out with a fixed delay, in fixed memory.
+and doubtful positions stream out with a fixed delay, in fixed memory. A scanner finds and reads every
+strip in a raw capture.
 
 ## Using it
 Add the package with `stet add DIR local/smear`, where DIR is this folder.
@@ -48,6 +49,66 @@ badly and not refused, which shows in the `noise` of `reader.pulse()`.
 
 demo/main.stet shows a learned pulse and a patch. Build it with `stet build demo/main.stet -o tmp/demo`.
 
+## Scanning a capture
+A reader takes exactly one strip. A raw capture may start early, run on and hold several, so give it to
+a scanner.
+
+```stet
+import local/smear { Event, Scanner }
+import local/smear/simulation { Channel }
+
+fn report(edit events: List<Event>) {
+  for event in events {
+    match event {
+      :start(start) => Console.print("A strip starts at sample {start.at}.")
+      :block(block) => Console.print("{block.bytes.utf8_lossy()} ({block.doubtful.size} doubts)")
+      :end(end) => Console.print(if end.is_whole { "It's whole." } else { "It's cut short." })
+    }
+  }
+
+  events.clear()
+}
+
+fn main() {
+  // Two strips, with blank tape around them. The second was recorded over the end of the first.
+  channel = Channel.lorentzian(2.5, 20.0)
+  first = channel.read(smear.encode("An older strip, which loses its end."))
+  blank = List.filled(1000, i16(0))
+  capture = blank + first[..600] + channel.read(smear.encode("Smeared!")) + blank
+
+  var scanner = Scanner.new(), events = List<Event>()
+  for piece in capture.chunks(100) {
+    scanner.push(piece, edit events)
+    report(edit events)
+  }
+
+  scanner.finish(edit events)
+  report(edit events)
+}
+```
+
+| Call | What it does |
+|-|-|
+| `scan(capture)` | Returns a whole capture's strips, including those that are cut short. Each `Strip` has its `start`, `end`, `is_whole`, `pulse` and `output`. |
+| `scanner.push(samples, edit events)` | Takes any number of samples, and adds the events that are due. It never fails. |
+| `scanner.finish(edit events)` | Adds the rest, and uses the scanner up |
+
+Each strip is reported as a `:start` with its learned `pulse`, a `:block` for each block, and an `:end`.
+So a block belongs to the latest start, and the list can be cleared at any time. A block is an `Output`
+of eight bytes, whose positions and patch count from its strip's first block. Starts and ends count the
+capture's samples from 0, and an end is one past the strip's last sample. A strip's bytes, doubts and
+patches are what a new reader gives for the samples from its start to its end.
+
+- **Start.** A start is acceptable if a reader would accept the 325 samples from there on. Among the
+  first acceptable start and the five after it, the acceptable one with the least noise wins, and a tie
+  goes to the latest. The search resumes at the winner plus 65, even while a strip is being read.
+- **Whole.** After each 65 samples that follow the preamble, the strip ends whole if at most 4 of their
+  first 60 bits differ from the postamble's. That's stricter than a reader, since every block is tried.
+- **Cut short.** Otherwise it's cut short after the next strip's tenth sample, or at the capture's end.
+  Until then, dropouts and blank tape are read as blocks, under the rules for damage.
+- **Delay.** A block comes out exactly 400 samples after the sample of its parity bit, which is
+  `scan_delay`. An end comes out at most 400 samples after its strip's last, and before the next start.
+
 ## The strip
 | Part | Bits |
 |-|-|
@@ -55,9 +116,9 @@ demo/main.stet shows a learned pulse and a patch. Build it with `stet build demo
 | Each block | 8 scrambled bytes, lowest bit first, and a bit that makes the number of ones even |
 | Postamble | 65 known bits, which push the last block out and mark the end |
 
-A block comes out exactly 65 samples after the sample of its parity bit. The listed patterns are 1,
-11, 101, 111, 1001, 1111, 10101, 11011 and 11111. Those with an odd number of ones can restore parity,
-and the others find doubtful bits in blocks that pass.
+A reader gives out a block exactly 65 samples after the sample of its parity bit. The listed patterns
+are 1, 11, 101, 111, 1001, 1111, 10101, 11011 and 11111. Those with an odd number of ones can restore
+parity, and the others find doubtful bits in blocks that pass.
 
 ## Damaged blocks
 All 64 positions of a damaged block are doubtful. Its bytes and its patch are what they'd be anyway,
@@ -93,6 +154,11 @@ variance and noise power are those of the 320 samples that the pulse is learned 
   samples off is accepted, and can misread 5% of the bits. If a sample is lost, all that follows is
   wrong, and most of it isn't doubtful. `finish` then fails, unless the number lost is a multiple of
   65.
+- Data that's written to imitate a preamble or a postamble can fool a scanner, even on a clean strip.
+- A scanner misses a strip with a ruined preamble. One with a ruined postamble, or a lost sample, runs
+  on until it's cut short. Noise alone can ruin a postamble. It did for about 2% of strips at 12 dB and
+  15% at 10 dB on the Gaussian channel below, and for 2% at 8 dB on the Lorentzian of density 2.5.
+- With a narrow pulse, a scanned start and its end may be a few samples off, so leave some run-out.
 
 ## How well it reads
 These counts are from bench/main.stet, for strips of 32 million bits.
@@ -113,6 +179,11 @@ burst is as loud as the signal.
 A Gaussian blur mostly causes pairs of mistakes, which one parity bit can't see, so they're flagged and
 not patched. One core of an Intel Xeon reads about 130 million samples a second, or 105 million without
 AVX-512. A run of 4.5 billion samples stayed under 1 MB of memory for the whole process.
+
+Scanning strips takes about three times as long as reading as many samples, and scanning noise or
+silence twice as long. On a core of an AMD EPYC that reads 135 million samples a second, that's 42 to 48
+million for strips, and about 70 million between them. A capture of 4.5 billion samples and over a
+million strips stayed under 1 MB too.
 
 ## What's proved
 Squared error is measured on scaled samples, against the scaled pulse. core/model.stet defines it.
@@ -145,6 +216,18 @@ Squared error is measured on scaled samples, against the scaled pulse. core/mode
 The claims about blocks start at the detector. That the reader hands it the strip's own samples is only
 tested.
 
+Of a scanner:
+- No index or sum goes out of range, apart from the count of samples, at 2^56. That some scale fits a
+  pulse is checked on each strip, as it is for a reader.
+- Every strip that starts ends exactly once, before the next one starts and by the time the scanner is
+  finished. No block comes outside a strip, and no strip runs past the capture's end.
+- Until the scanner is finished, each block comes out exactly 400 samples after its parity bit, and each
+  end 335 samples after its strip's last. A strip has as many blocks as a reader gives for its samples.
+- A strip only starts where a reader would accept a preamble. Its detector learns from the same sums as
+  a reader's would there, and is given the strip's own samples, in order. That its blocks and pulse are
+  then the same as a reader's is only tested. So is finding the right starts and ends.
+- Splitting a capture among calls never changes the events. Clearing them in between is only tested.
+
 ## What's only tested
 - A strip's bits are the same as those of an archived one, which still reads back. The scrambler's keys
   are pinned out to the last block that a strip can have.
@@ -161,4 +244,7 @@ tested.
   preamble's noise power, and no more.
 - A block passes if it has an even number of ones. The proofs take that test of parity as given.
 - The scale is about as large as fits. The proofs would also hold for one too coarse to be useful.
-- The reader's memory is fixed, since its type holds nothing on the heap.
+- A scan's starts, ends, pulses, bytes, doubts and patches match those of a plain version, which tries a
+  new reader at every start. Its captures hold strips that are faint, damaged or recorded over.
+- A scan finds a clean strip through any pulse of whole numbers, given five samples of run-out.
+- A reader's and a scanner's memory is fixed, since their types hold nothing on the heap.
