@@ -2,7 +2,6 @@
 
 part proofs/rounding, proofs/sliding
 
-import arrays
 import ./layout { block_bits, memory, preamble_bits, preamble_frames }
 import ./model
 
@@ -127,8 +126,16 @@ pub simd fn Training.slide(edit self, samples: [i16]) {
   @past = proof_only(samples[1..])
 }
 
-const preamble_signs: [i16; preamble_bits] =
-  arrays.map(layout.preamble, bit => if bit { i16(1) } else { -1 })
+const preamble_signs: [i16; preamble_bits] = make_preamble_signs()
+
+fn make_preamble_signs() -> [i16; preamble_bits] {
+  var signs: [i16; preamble_bits] = [0; preamble_bits]
+  for at, bit in layout.preamble {
+    signs[at] = if bit { 1 } else { -1 }
+  }
+
+  signs
+}
 
 // The samples' variance, and the powers of the signal and the noise that make it up, each
 // multiplied by the square of `training_size`.
