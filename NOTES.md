@@ -1,7 +1,11 @@
 # Notes
 
 ## Open questions about the spec
-None.
+- May a scanner cut a clean strip short, if its own data makes 16 flat blocks in a row? Data that's
+  written as long runs is flat, so the ticket on blank tape would cut it, but rule 1 says that it reads
+  back, and that ticket doesn't name the rule. So rule 1 is kept: flat blocks don't end a strip while
+  it's still clean. The price is that blank tape with no noise at all can continue a clean strip
+  exactly, and the strip then runs on. If the answer is yes, drop core/clean.stet and amend rule 1.
 
 ## Rules that must always hold
 1. A clean strip, whose samples are exactly what some pulse predicts, reads back as the bytes that were
@@ -26,6 +30,7 @@ None.
     before the next one starts. Splitting a capture among calls never changes what's reported.
 15. A scanner never fails. Its memory is fixed and nothing overflows, however long the capture and
     however many strips it holds.
+16. A dropout that leaves fewer than 16 flat blocks in a row never ends a strip.
 
 ## Other rules
 - A preamble is refused unless the pulse that fits it explains more than half of its samples' variance.
@@ -52,5 +57,11 @@ None.
 - A scanned strip ends whole after the first 65 samples past its preamble whose first 60 bits, as they
   best explain the strip so far, differ from the postamble's in at most 4 places.
 - If it hasn't ended whole with the next strip's tenth sample, it's cut short there, or at the capture's
-  end if there's no next strip. Until then, dropouts and blank tape are read as blocks.
+  end if there's no next strip.
+- It's cut short sooner, where a reader would give out its sixteenth flat block in a row, unless it ends
+  whole there or is still clean. A block that isn't flat sets the count back to zero, even if it fits
+  badly, and each strip counts from zero. Nothing more is reported until the next strip starts.
+- A strip is still clean if its preamble has no noise, and its pulse predicts every sample since then
+  exactly, for bits that have good parity in each 65. Once it isn't, it's cut short at the first block
+  that's the last of 16 or more flat ones in a row.
 - Scanning takes at most ten times as long as reading as many samples, whatever they hold.
