@@ -72,6 +72,9 @@ pub type Flatness {
   pub readonly variance: Int,
   latest: Frame? = none,
 
+  // How many frames in a row are flat, counting back from the one before the latest.
+  pub readonly run: Size = 0,
+
   // Whether the latest frame has a sample in a flat stretch that has ended by now.
   is_latest_flat: Bool = false,
   past: ProofOnly<List<i16>> = proof_only([]),
@@ -112,6 +115,7 @@ pub simd fn Flatness.add(edit self, frame: Frame) -> Bool {
   }
 
   was_flat = @is_latest_flat or is_seam_flat
+  @run = if was_flat { @run + 1 } else { 0 }
   @is_latest_flat = is_seam_flat or has_flat_stretch(frame, @variance)
   @latest = frame
   @past = proof_only(all)

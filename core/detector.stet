@@ -120,6 +120,9 @@ pub fn Detector.is_clearly_at_end(self) -> Bool {
   @frames > 0 and ending.clearly_reads_as_postamble(@trellis.latest_bits())
 }
 
+// How many of the latest blocks to come out were flat, in a row.
+pub fn Detector.flat_run(self) -> Size { @flatness.run }
+
 // Gives out a block, patched if it needs to be, and returns it as it went out.
 fn release(
   window: Window,

@@ -144,3 +144,17 @@ test "just the damaged blocks are wholly doubtful, and nothing else changes" (se
     expect output == expected and detector.is_at_end() == blind.is_at_end()
   }
 }
+
+test "flat blocks in a row are counted as they come out" (seed: Int) {
+  samples = damaged_strip(seed)
+  frames = frames_of(samples)
+  var training = Training.new()
+  for frame in frames[..layout.preamble_frames] { training.add(frame) }
+
+  var detector = Detector.new(training), output = Output {}
+  for blocks, frame in frames[layout.preamble_frames..] {
+    detector.add(frame, edit output)
+    flags = List.filled_by(blocks, block => plain.is_flat(samples, block))
+    expect detector.flat_run() == (flags.reversed().find(false) else blocks)
+  }
+}
