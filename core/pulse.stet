@@ -156,6 +156,16 @@ pub fn Training.pulse(self) -> Pulse {
   }
 }
 
+// Whether the pulse and offset give exactly this sample for the last six bits, earliest lowest.
+pub inline fn Training.explains(self, sample: i16, bits: u8) -> Bool {
+  var level = Int(@total)
+  for k in 0..tap_count {
+    level += if (bits >> (memory - k)) & 1 == 1 { @correlations[k] } else { -@correlations[k] }
+  }
+
+  level == Int(sample) * training_size
+}
+
 // The pulse in the detector's units, and how to bring samples into them.
 pub type Scale { pub readonly taps: Taps, total: Sum, factor: Factor }
 
