@@ -1,5 +1,6 @@
 import codec
 import random
+import ./core/plain
 import ./core/trellis { Trellis }
 import ./simulation { Channel }
 
@@ -575,14 +576,143 @@ test "a strip is cut short at the capture's end" {
   expect scan_both_ways(strip_a()[..714]) == [cut(0, 714, digits.bytes[..32])]
 }
 
+fn strip_c() -> List<i16> { peaked_head.read(encode(digits.repeat(8))) }
+
+fn alternating(size: Size, level: i16) -> List<i16> {
+  List.filled_by(size, n => if n % 2 == 0 { level } else { -level })
+}
+
+fn hiss(size: Size) -> List<i16> { alternating(size, 100) }
+
+// Replaces the samples from `first` to `last` with hiss.
+fn with_dropout(take samples: List<i16>, first: Int, last: Int) -> List<i16> {
+  samples[first..last + 1].copy_from(hiss(last + 1 - first))
+  samples
+}
+
+// What the tests of blank tape know of a strip. A damaged block's bytes are whatever a reader
+// gives.
+data Outline { start: Int = 0, end: Int, is_whole: Bool, size: Int, doubtful: List<Int> = [] }
+
+// Scans both ways, and checks each strip's contents against a new reader's.
+fn outlines(capture: [i16]) -> List<Outline> {
+  var found = List<Outline>()
+  for Strip { start, end, is_whole, output, .. } in scan_both_ways(capture) {
+    expect output == read_anew(capture[start..end])
+    found.push(Outline { start, end, is_whole, size: output.bytes.size, doubtful: output.doubtful })
+  }
+
+  found
+}
+
+// A strip at 0 that's cut short, and whose last 16 blocks are its only doubtful ones.
+fn gone_blank(end: Int, size: Int) -> Outline {
+  Outline { end, is_whole: false, size, doubtful: whole_blocks(size / 8 - 16, size / 8 - 1) }
+}
+
+fn whole_b(start: Int) -> Outline { Outline { start, end: start + 455, is_whole: true, size: 8 } }
+
+fn whole_c(take doubtful: List<Int>) -> Outline {
+  Outline { end: 2990, is_whole: true, size: 320, doubtful }
+}
+
+test "a strip that runs into hiss is cut short with its sixteenth flat block" {
+  capture = strip_a()[..600] + hiss(10_000)
+  expect outlines(capture) == [gone_blank(1690, 160)]
+  expect scan(capture)[0].output.bytes[..32] == digits.bytes[..32]
+}
+
+test "the search goes on after a strip is cut short by silence" {
+  capture = with_misread_postamble(664)[..715] + silence(5000) + strip_b()
+  expect outlines(capture) == [gone_blank(1755, 168), whole_b(5715)]
+  expect scan(capture)[0].output.bytes[..40] == digits.bytes
+}
+
+test "a strip outlasts 15 flat blocks, and only a reader gets what follows 16" {
+  expect outlines(with_dropout(strip_c(), 485, 1399)) == [whole_c(whole_blocks(2, 16))]
+
+  capture = with_dropout(strip_c(), 485, 1464)
+  expect outlines(capture) == [gone_blank(1560, 144)]
+  bytes = decode(capture).bytes
+  expect bytes.size == 320 and bytes[144..] == digits.repeat(8).bytes[144..]
+}
+
+test "a sound block sets the count of flat ones back to zero" {
+  capture = with_dropout(with_dropout(strip_c(), 485, 1399), 1525, 2439)
+  expect outlines(capture) == [whole_c(whole_blocks(2, 16) + whole_blocks(18, 32))]
+}
+
+test "a block that only fits badly doesn't count as flat, and sets the count back too" {
+  var capture = strip_c()
+  capture[485..2440].copy_from(alternating(1955, 20_000))
+  expect outlines(capture) == [whole_c(whole_blocks(2, 32))]
+
+  capture = with_dropout(with_dropout(capture, 485, 1399), 1525, 2439)
+  expect outlines(capture) == [whole_c(whole_blocks(2, 32))]
+}
+
+test "a strip is whole if its sixteenth flat block is its last, and not if one more follows" {
+  expect outlines(with_dropout(strip_c(), 1915, 2894)) == [whole_c(whole_blocks(24, 39))]
+  expect outlines(with_dropout(strip_c(), 1850, 2829)) == [gone_blank(2925, 312)]
+}
+
+test "a strip ends once, whether the next one cuts it short before blank tape does, or with it" {
+  (gap, first) = each(
+    (1079, Outline { end: 1689, is_whole: false, size: 152, doubtful: whole_blocks(4, 18) }),
+    (1080, gone_blank(1690, 160)),
+    (1081, gone_blank(1690, 160)),
+  )
+
+  expect outlines(strip_a()[..600] + hiss(gap) + strip_b()) == [first, whole_b(600 + gap)]
+}
+
+test "each strip counts its flat blocks from zero" {
+  expect outlines(strip_a()[..600] + hiss(700) + strip_a()[..325] + hiss(5000)) == [
+    Outline { end: 1310, is_whole: false, size: 112, doubtful: whole_blocks(4, 13) },
+    Outline { ..gone_blank(2730, 128), start: 1300 },
+  ]
+}
+
+test "blank tape cuts a strip short before the capture's end does, even as it's finished" {
+  size = each(1689, 1690, 1691, 1755, 2024, 2025)
+  capture = strip_a()[..600] + hiss(size - 600)
+  expect outlines(capture).map(strip => strip.end) == [min(size, 1690)]
+}
+
+// The first 20 blocks are written as one long run, whose last flat stretch reaches the next too.
+fn flat_data() -> List<u8> { written_as(0, 20) + digits.bytes }
+
+test "a clean strip reads back, though its own data makes 16 flat blocks in a row" {
+  capture = each(peaked_head, plain_head).read(encode(flat_data()))
+  for block in 0..25 { expect plain.is_flat(capture, block) == (block <= 20) }
+  expect outlines(capture)
+    == [Outline { end: 2015, is_whole: true, size: 200, doubtful: whole_blocks(0, 20) }]
+  expect scan(capture)[0].output.bytes == flat_data()
+}
+
+test "flat data cuts a strip short as soon as one of its samples is off" {
+  (at, end) = each((100, 1430), (400, 1430), (1429, 1430), (1430, 1495), (1754, 1755), (1755, 2015))
+  var capture = plain_head.read(encode(flat_data()))
+  capture[at] += 1
+  expect outlines(capture).map(strip => (strip.end, strip.is_whole)) == [(end, end == 2015)]
+}
+
+test "silence that continues a clean strip exactly can't be told from its data" {
+  capture = strip_a()[..325] + silence(2015 - 325)
+  expect capture == peaked_head.read(encode(written_as(0, 26)))[..2015]
+  expect outlines(capture).map(strip => strip.end) == [2015]
+}
+
 // A slow and obvious scanner, which has the whole capture at hand and trains anew at every start.
 fn plain_scan(capture: [i16]) -> List<Strip> {
   starts = plain_starts(capture)
   var strips = List<Strip>()
   for n, (start, pulse) in starts {
     limit = if starts.get(n + 1) is some((next, _)) { next + 10 } else { capture.size }
-    found = plain_whole_end(capture, start, limit)
-    end = found else limit
+    blank = plain_blank_end(capture[start..limit], pulse)
+    latest = if blank is some(size) { start + size } else { limit }
+    found = plain_whole_end(capture, start, latest)
+    end = found else latest
     output = read_anew(capture[start..end])
     strips.push(Strip { start, end, is_whole: found is not none, pulse, output })
   }
@@ -631,6 +761,39 @@ fn plain_whole_end(capture: [i16], start: Int, limit: Int) -> Int? {
   none
 }
 
+// Where the samples first have 16 flat blocks in a row given out, and aren't a clean strip's.
+fn plain_blank_end(samples: [i16], pulse: Pulse) -> Int? {
+  var flags = List<Bool>()
+  for end in 455..=samples.size by 65 {
+    flags.push(plain.is_flat(samples, flags.size))
+    if flags.last_items(16) == [true; 16] and not plain_is_clean(samples[..end], pulse) {
+      return end
+    }
+  }
+
+  none
+}
+
+// Keeps every reading that explains the samples exactly, and has good parity in each block.
+fn plain_is_clean(samples: [i16], pulse: Pulse) -> Bool {
+  if pulse.noise > 0.0 { return false }
+
+  var readings: List<List<Bool>> = [copy layout.preamble[320..]]
+  for sample in samples[325..] {
+    readings = readings.flat_map(bits => [bits + [false], bits + [true]]).filter(bits => {
+      var level = pulse.offset
+      for k, tap in pulse.taps {
+        level += if bits[bits.size - 1 - k] { tap } else { -tap }
+      }
+
+      is_odd = bits.size % 65 == 5 and bits.last_items(65).count(bit => bit) % 2 == 1
+      level == F64(sample) and not is_odd
+    })
+  }
+
+  not readings.is_empty()
+}
+
 // Strips from all kinds of heads, which may be faint, damaged or recorded over, and gaps between.
 fn any_capture(seed: Int) -> List<i16> {
   var rng = random.new(seed), capture = List<i16>()
@@ -662,13 +825,39 @@ fn any_capture(seed: Int) -> List<i16> {
   capture
 }
 
+// Longer strips, in which about 16 blocks are a dropout or flat data, or that run into blank tape.
+fn blank_capture(seed: Int) -> List<i16> {
+  var rng = random.new(seed), capture = List<i16>()
+  for _ in 0..rng.between(1, 2) {
+    channel = [
+      Channel.lorentzian(2.5, [9.0, 20.0][rng.below(2)]),
+      Channel { taps: List.filled(rng.below(6), 0.0) + [-1000.0], offset: 5000.0 },
+      peaked_head,
+    ][rng.below(3)]
+
+    run = if rng.chance(0.5) { written_as(0, rng.between(13, 20)) } else { [] }
+    bytes = run + rng.bytes(8 * rng.between(15, 22) - min(run.size, 120))
+    var strip = channel.read(encode(bytes), rng.below(1000))
+    if rng.chance(0.3) { strip[rng.below(strip.size)] += 1 }
+    if rng.chance(0.6) {
+      (at, size) = (rng.between(325, strip.size - 900), rng.between(850, 1200))
+      blank = Channel { ..channel, taps: [] }.read(List.filled(size, false), seed)
+      strip = strip[..at] + blank + strip[min(at + size, strip.size)..]
+    }
+
+    capture.extend(strip[..strip.size - [0, rng.below(200)][rng.below(2)]])
+  }
+
+  capture
+}
+
 test "a scan finds what a plain version does" (seed: Int) {
-  capture = any_capture(seed)
+  capture = if each(false, true) { blank_capture(seed) } else { any_capture(seed) }
   expect scan(capture) == plain_scan(capture)
 }
 
 test "splitting a capture never changes what's reported" (sizes: List<u8>, seed: Int) {
-  capture = any_capture(seed)
+  capture = if each(false, true) { blank_capture(seed) } else { any_capture(seed) }
   var at_once = Scanner.new(), expected = List<Event>()
   at_once.push(capture, edit expected)
 
@@ -707,6 +896,21 @@ test "a clean strip is found and reads back, whatever the pulse, if it has some 
 
   expect strip.is_whole and 0 <= strip.start - lead <= 5 and strip.end - strip.start == bits.size
   expect strip.output.bytes == bytes + List.filled(bytes.size.round_up(8) - bytes.size, u8(0))
+}
+
+test "a clean strip of flat data reads back too, whatever the pulse" (
+  taps: [SmallTap; 6],
+  offset: SmallTap,
+  lead: u8,
+) {
+  // A narrow pulse may lie anywhere among the six taps.
+  delayed = List.filled(each(0, 2, 5), 0.0) + taps.map(tap => F64(tap))
+  channel = Channel { taps: copy delayed[..6], offset: F64(offset) }
+  if channel.taps.all(tap => tap == 0.0) { return }  // This head has no preamble to find.
+
+  bytes = written_as(each(u64(0), 0xffff_ffff_ffff_ffff), 20) + digits.bytes
+  strips = scan(channel.read(List.filled(lead, false) + encode(bytes) + [false; 5]))
+  expect strips.map(strip => (strip.is_whole, strip.output.bytes)) == [(true, bytes)]
 }
 
 test "data that imitates a postamble or a preamble fools a scanner, but not a reader" {

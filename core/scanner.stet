@@ -5,6 +5,7 @@
 
 part proofs/events, proofs/pieces
 
+import ./clean { Cleanness }
 import ./detector { Detector, Output }
 import ./layout { block_bits, preamble_bits }
 import ./pulse { Frame, Pulse }
@@ -21,6 +22,9 @@ const lag = delay - block_bits
 // A strip may run this far into the next, since either's start may have been found a little off.
 const overlap = 10
 
+// This many flat blocks in a row are taken for blank tape.
+const blank_blocks = 16
+
 // Where a strip starts, counting the capture's samples from 0, and what its preamble taught.
 pub data Start { at: Int, pulse: Pulse }
 
@@ -32,10 +36,16 @@ pub data End { at: Int, is_whole: Bool }
 pub type Event = start(Start) | block(Output) | end(End)
 
 // The strip that's being read.
-type OpenStrip { start: Size, detector: Detector }
+type OpenStrip { start: Size, detector: Detector, cleanness: Cleanness }
 
 fn OpenStrip.next_frame_end(self) -> Int {
   @start + preamble_bits + (@detector.frames + 1) * block_bits
+}
+
+// Data that's written as long runs is flat too, and a clean strip has to read back whatever it
+// holds.
+fn OpenStrip.has_gone_blank(self) -> Bool {
+  @detector.flat_run() >= blank_blocks and not @cleanness.is_clean
 }
 
 // Scans one capture, a piece at a time. It's made of fixed arrays, and holds nothing on the heap.
@@ -165,8 +175,11 @@ fn State.read(edit self, edit events: List<Event>) {
     var frame: Frame = [0; block_bits], block = Output {}
     frame.copy_from(@recent.samples()[..block_bits])
     strip.detector.add(frame, edit block)
+    strip.cleanness.add(frame)
     if not block.bytes.is_empty() { events.push(:block(block)) }
-    if strip.detector.is_clearly_at_end() { @end_strip(is_whole: true, edit events) }
+
+    is_whole = strip.detector.is_clearly_at_end()
+    if is_whole or strip.has_gone_blank() { @end_strip(is_whole, edit events) }
   }
 
   // By now the search has tried all of this start's rivals, and hasn't yet resumed.
@@ -174,7 +187,7 @@ fn State.read(edit self, edit events: List<Event>) {
     @end_strip(is_whole: false, edit events)
     detector = Detector.new(winner.training)
     events.push(:start(Start { at: winner.start, pulse: detector.pulse }))
-    @strip = OpenStrip { start: winner.start, detector }
+    @strip = OpenStrip { start: winner.start, detector, cleanness: Cleanness.new(winner.training) }
   }
 }
 

@@ -53,6 +53,12 @@ test "a strip that's cut short ends before the next one starts, and finishing gi
   ]
 }
 
+test "on blank tape, the end comes out with the sixteenth flat block, and nothing follows it" {
+  lines = timeline(strip_of(digits)[..600] + List.filled_by(5000, n => i16(100 - n % 2 * 200)))
+  expect lines.size == 22 and lines[21] == "2024: cut 1690"
+  for block in 0..20 { expect lines[1 + block].starts_with("{789 + 65 * block}: ") }
+}
+
 test "finishing reports a start whose rivals never came" {
   size = each(325..=344)
   expect timeline(strip_of(digits)[..size]) == ["finish: start 0", "finish: cut {size}"]
