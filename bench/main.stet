@@ -54,13 +54,18 @@ fn report_scans(channel: Channel, samples: [i16]) {
   reading = speed(samples)
   empty = channel.read(smear.encode(""))
   blank = List.filled(samples.size, false)
+  noise = Channel { taps: [], noise: 4000.0 }.read(blank)
+  clean = Channel { taps: [600.0, 1600.0, 1800.0, -1800.0, -1600.0, -600.0] }
   print_row("Scanning", ["strips", "Msample/s", "slowdown"])
   for (name, capture) in [
     ("One long strip", copy samples),
     ("Strips with no data", repeated(empty, samples.size)),
     ("Preambles cut at 240", repeated(empty[..240], samples.size)),
-    ("A strip that runs on", empty[..325] + repeated([0], samples.size - 325)),
-    ("Noise", Channel { taps: [], noise: 4000.0 }.read(blank)),
+    ("One clean strip", clean.read(smear.encode(List.filled(strip_bytes, u8(0))))),
+    ("One clean, flat strip", clean.read(smear.encode("")[..325] + blank[325..])),
+    ("A strip that runs on", empty[..325] + noise[325..]),
+    ("Strips that go blank", repeated(empty[..325] + repeated([0], 1105), samples.size)),
+    ("Noise", noise),
     ("Silence", repeated([0], samples.size)),
   ] {
     (strips, scanning) = (smear.scan(capture).size, scan_speed(capture))
