@@ -65,6 +65,12 @@ pub spec fn is_flat(samples: [i16], number: Int, variance: Int) -> Bool {
   has_flat_start(samples, 65 * number - 31, 65 * number + 64, variance)
 }
 
+// Whether `count` blocks or more have come out of these samples, and the last `count` are flat.
+pub spec fn ends_flat(samples: [i16], count: Int, variance: Int) -> Bool {
+  blocks = max(samples.size / 65 - 1, 0)
+  count <= blocks and every number in blocks - count..blocks { is_flat(samples, number, variance) }
+}
+
 // Finds the frames that have a sample in a flat stretch. It goes by the samples as they were given,
 // since scaling would round and clip them.
 pub type Flatness {
@@ -82,6 +88,7 @@ pub type Flatness {
   claim @past.size % block_bits == 0 and (@latest is none) == @past.is_empty()
   claim if @latest is some(latest) { latest == @past[@past.size - block_bits..] }
   claim @is_latest_flat == is_flat(@past, @past.size / block_bits - 1, @variance)
+  claim ends_flat(@past, @run, @variance) and not ends_flat(@past, @run + 1, @variance)
 
 // Every sample that has been added.
 pub spec fn Flatness.samples(self) -> [i16] { @past }
@@ -103,6 +110,7 @@ pub simd fn Flatness.add(edit self, frame: Frame) -> Bool {
   spec end = @past.size
   proof stretches_are_shared(all, 0, @past, end - block_bits - reach, @variance)
   proof stretches_are_shared(all, end, frame, 0, @variance)
+  proof flatness_is_settled(@past, frame, @variance)
 
   // Each stretch of the seam has samples in both frames.
   var is_seam_flat = false
@@ -115,7 +123,7 @@ pub simd fn Flatness.add(edit self, frame: Frame) -> Bool {
   }
 
   was_flat = @is_latest_flat or is_seam_flat
-  @run = if was_flat { @run + 1 } else { 0 }
+  if was_flat { @run += 1 } else { @run = 0 }
   @is_latest_flat = is_seam_flat or has_flat_stretch(frame, @variance)
   @latest = frame
   @past = proof_only(all)

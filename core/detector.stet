@@ -42,6 +42,11 @@ pub type Detector {
 // Every sample that the detector has been given, before scaling.
 pub spec fn Detector.samples(self) -> [i16] { @flatness.samples() }
 
+// Whether `count` blocks or more have come out, and the last `count` were flat.
+pub spec fn Detector.ends_flat(self, count: Int) -> Bool {
+  damage.ends_flat(@samples(), count, @flatness.variance)
+}
+
 // Whether the window has this block's samples, and its bits from the block on are those of a path
 // that explains all the samples so far with the least squared error.
 spec fn Detector.is_best_at(self, window: Window, number: Int) -> Bool {
@@ -121,7 +126,11 @@ pub fn Detector.is_clearly_at_end(self) -> Bool {
 }
 
 // How many of the latest blocks to come out were flat, in a row.
-pub fn Detector.flat_run(self) -> Size { @flatness.run }
+pub fn Detector.flat_run(self) -> Size {
+  claim every count: Int { (result >= count) == @ends_flat(count) }
+
+  @flatness.run
+}
 
 // Gives out a block, patched if it needs to be, and returns it as it went out.
 fn release(

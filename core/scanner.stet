@@ -45,8 +45,12 @@ fn OpenStrip.next_frame_end(self) -> Int {
 // Data that's written as long runs is flat too, and a clean strip has to read back whatever it
 // holds.
 fn OpenStrip.has_gone_blank(self) -> Bool {
+  claim result == @is_blank()
+
   @detector.flat_run() >= blank_blocks and not @cleanness.is_clean
 }
+
+spec fn OpenStrip.is_blank(self) -> Bool { @detector.ends_flat(16) and not @cleanness.is_clean }
 
 // Scans one capture, a piece at a time. It's made of fixed arrays, and holds nothing on the heap.
 pub unique type Scanner { state: State }
@@ -72,12 +76,14 @@ spec fn State.is_sound(self) -> Bool {
   @search.seen == @taken and @recent.capture().size == @taken and @is_reading_well()
 }
 
-// The open strip's detector has had the frames of its own samples so far, and nothing else.
+// The open strip's detector has had the frames of its own samples so far, and nothing else. No
+// strip stays open once it has gone blank.
 spec fn State.is_reading_well(self) -> Bool {
   @search.has_followed(@recent.capture())
     and if @strip is some(strip) {
       strip.start < @position()
         and strip.detector.frames == max(@position() - strip.start - 325, 0) / 65
+        and not strip.is_blank()
         and recent.lie_at(strip.detector.samples(), @recent.capture(), strip.start + 325)
     }
 }
@@ -167,6 +173,13 @@ fn State.read(edit self, edit events: List<Event>) {
   // Even the frame that ends a strip is the one that reading has just passed.
   claim every Detector.add(_, frame, _) returned _ {
     recent.lie_at(frame, @recent.capture(), @position() - 65)
+  }
+
+  // Fewer than 16 flat blocks in a row never cut a strip short. Only the next strip can then.
+  claim before State.end_strip(state, is_whole, _) {
+    if state.strip is some(strip) and not is_whole {
+      strip.is_blank() or (state.search.best is some(next) and next.start + 10 == state.position())
+    }
   }
 
   @taken += 1

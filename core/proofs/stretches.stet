@@ -40,3 +40,14 @@ proof fn stretches_are_shared(all: [i16], at: Int, piece: [i16], first: Int, var
 
   prove every start in 0..piece.size - 31 { spread(piece, start) == spread(all, at + start) }
 }
+
+// Once a block has come out, later samples can't change whether it's flat.
+proof fn flatness_is_settled(samples: [i16], more: [i16], variance: Int) {
+  claim every number in 0..samples.size / 65 - 1 {
+    is_flat(samples + more, number, variance) == is_flat(samples, number, variance)
+  }
+
+  prove every start in 0..samples.size - 31 {
+    spread(samples + more, start) == spread(samples, start)
+  }
+}
