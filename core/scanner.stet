@@ -85,6 +85,8 @@ spec fn State.is_reading_well(self) -> Bool {
         and strip.detector.frames == max(@position() - strip.start - 325, 0) / 65
         and not strip.is_blank()
         and recent.lie_at(strip.detector.samples(), @recent.capture(), strip.start + 325)
+        and strip.cleanness.samples() == strip.detector.samples()
+        and search.is_trained_at(strip.cleanness.training, @recent.capture(), strip.start)
     }
 }
 

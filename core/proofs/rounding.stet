@@ -3,7 +3,7 @@
 part of pulse
 
 // Whether the learned pulse and offset give exactly this sample, for the first six of these bits.
-spec fn Training.predicts(self, sample: i16, bits: [Bool]) -> Bool {
+pub spec fn Training.predicts(self, sample: i16, bits: [Bool]) -> Bool {
   sample * training_size - @total
     == @correlations[0] * model.sign_at(bits, 5)
       + @correlations[1] * model.sign_at(bits, 4)
@@ -12,6 +12,9 @@ spec fn Training.predicts(self, sample: i16, bits: [Bool]) -> Bool {
       + @correlations[4] * model.sign_at(bits, 1)
       + @correlations[5] * model.sign_at(bits, 0)
 }
+
+// Whether a bit shows in its own sample.
+pub spec fn Training.has_first_tap(self) -> Bool { @correlations[0] != 0 }
 
 // So a wrong reading of a clean strip gains nothing on any sample, however long it goes on.
 pub proof fn rounding_favors_no_wrong_bits(
