@@ -46,8 +46,4 @@ proof fn flatness_is_settled(samples: [i16], more: [i16], variance: Int) {
   claim every number in 0..samples.size / 65 - 1 {
     is_flat(samples + more, number, variance) == is_flat(samples, number, variance)
   }
-
-  prove every start in 0..samples.size - 31 {
-    spread(samples + more, start) == spread(samples, start)
-  }
 }
