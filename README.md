@@ -105,7 +105,14 @@ patches are what a new reader gives for the samples from its start to its end.
 - **Whole.** After each 65 samples that follow the preamble, the strip ends whole if at most 4 of their
   first 60 bits differ from the postamble's. That's stricter than a reader, since every block is tried.
 - **Cut short.** Otherwise it's cut short after the next strip's tenth sample, or at the capture's end.
-  Until then, dropouts and blank tape are read as blocks, under the rules for damage.
+  Until then, dropouts are read as blocks, under the rules for damage.
+- **Blank tape.** It's cut short sooner once it has given out 16 flat blocks in a row, unless it ends
+  whole at that same place. If the sixteenth is block n, counting from 0, the end is the start plus 455
+  plus 65 times n. A block that isn't flat sets the count back to zero, even if it fits badly, and each
+  strip counts from zero. Nothing more is reported until the next strip starts.
+- **Clean strips.** Data can be flat too, so flat blocks don't end a strip whose samples so far are
+  exactly what its pulse predicts, with no noise and good parity. Once they aren't, it ends with the
+  first block that's the last of 16 or more flat ones in a row.
 - **Delay.** A block comes out exactly 400 samples after the sample of its parity bit, which is
   `scan_delay`. An end comes out at most 400 samples after its strip's last, and before the next start.
 
@@ -158,6 +165,13 @@ variance and noise power are those of the 320 samples that the pulse is learned 
 - A scanner misses a strip with a ruined preamble. One with a ruined postamble, or a lost sample, runs
   on until it's cut short. Noise alone can ruin a postamble. It did for about 2% of strips at 12 dB and
   15% at 10 dB on the Gaussian channel below, and for 2% at 8 dB on the Lorentzian of density 2.5.
+- A scanner loses what follows a dropout of about a thousand samples or more, even if the strip's signal
+  comes back. A reader that's given the samples from the strip's start can still read it. The same goes
+  for data that's written as long runs for 16 blocks, unless the strip is clean.
+- Very noisy blank tape may not be flat, so a strip can still run on into it. On the Lorentzian channel
+  below, that begins at about 8 dB, and at 6 dB most strips were still open after 200,000 samples.
+- Blank tape with no noise at all can continue a clean strip exactly, as silence does after a preamble
+  through a head that only sees changes. It can't be told from data, so that strip runs on too.
 - With a narrow pulse, a scanned start and its end may be a few samples off, so leave some run-out.
 
 ## How well it reads
@@ -182,8 +196,9 @@ AVX-512. A run of 4.5 billion samples stayed under 1 MB of memory for the whole 
 
 Scanning strips takes about three times as long as reading as many samples, and scanning noise or
 silence twice as long. On a core of an AMD EPYC that reads 135 million samples a second, that's 42 to 48
-million for strips, and about 70 million between them. A capture of 4.5 billion samples and over a
-million strips stayed under 1 MB too.
+million for strips, and about 70 million between them. A clean strip takes about four times as long,
+since each of its samples is checked. A capture of 4.5 billion samples and over a million strips stayed
+under 1 MB too.
 
 ## What's proved
 Squared error is measured on scaled samples, against the scaled pulse. core/model.stet defines it.
@@ -207,8 +222,8 @@ Squared error is measured on scaled samples, against the scaled pulse. core/mode
   preamble flag each block that they touch.
 - Any other block has just the doubtful bits that its patterns give it, at their places on the strip
   and in order. Choosing those bits is only tested.
-- Finding a block damaged changes no byte or patch, and never makes `push` fail. That it doesn't
-  change what `finish` says is only tested.
+- Finding a block damaged changes no byte or patch of a reader's, and never makes `push` fail. That it
+  doesn't change what `finish` says is only tested.
 - Every block comes out after exactly the delay. A strip isn't refused before its preamble's last
   sample or after it has been accepted, and a refused one gives out nothing.
 - Splitting the samples among calls never changes the output, or whether the strip is refused.
@@ -217,8 +232,8 @@ The claims about blocks start at the detector. That the reader hands it the stri
 tested.
 
 Of a scanner:
-- No index or sum goes out of range, apart from the count of samples, at 2^56. That some scale fits a
-  pulse is checked on each strip, as it is for a reader.
+- No index or sum goes out of range, apart from the counts of samples and blocks, at 2^56. That some
+  scale fits a pulse is checked on each strip, as it is for a reader.
 - Every strip that starts ends exactly once, before the next one starts and by the time the scanner is
   finished. No block comes outside a strip, and no strip runs past the capture's end.
 - Until the scanner is finished, each block comes out exactly 400 samples after its parity bit, and each
@@ -226,6 +241,11 @@ Of a scanner:
 - A strip only starts where a reader would accept a preamble. Its detector learns from the same sums as
   a reader's would there, and is given the strip's own samples, in order. That its blocks and pulse are
   then the same as a reader's is only tested. So is finding the right starts and ends.
+- A strip whose preamble has any noise never stays open after 16 flat blocks in a row. That a strip
+  with a clean preamble and a later flaw doesn't either is only tested.
+- Only the next strip or the capture's end cuts a strip short if its last 16 blocks aren't all flat, or
+  if it's still clean and its first tap isn't zero. That the search picks a start with such a tap is
+  only tested. So is that a strip is whole if its sixteenth flat block is its last.
 - Splitting a capture among calls never changes the events. Clearing them in between is only tested.
 
 ## What's only tested
@@ -245,6 +265,8 @@ Of a scanner:
 - A block passes if it has an even number of ones. The proofs take that test of parity as given.
 - The scale is about as large as fits. The proofs would also hold for one too coarse to be useful.
 - A scan's starts, ends, pulses, bytes, doubts and patches match those of a plain version, which tries a
-  new reader at every start. Its captures hold strips that are faint, damaged or recorded over.
-- A scan finds a clean strip through any pulse of whole numbers, given five samples of run-out.
+  new reader at every start. Its captures hold strips that are faint, damaged or recorded over, and strips
+  with long dropouts or flat data.
+- A scan finds a clean strip through any pulse of whole numbers, given five samples of run-out, even
+  if its data is flat for 20 blocks.
 - A reader's and a scanner's memory is fixed, since their types hold nothing on the heap.
