@@ -201,51 +201,57 @@ since each of its samples is checked. A capture of 4.5 billion samples and over 
 under 1 MB too.
 
 ## What's proved
-Squared error is measured on scaled samples, against the scaled pulse. core/model.stet defines it.
+Samples and the pulse are scaled to a fixed range before they're read. Squared error, which
+core/model.stet defines, is measured after that.
 
+**Overflow**
 - Path scores never overflow, however long the strip runs and whatever the samples are.
-- No index or sum in the reader or the writer goes out of range, apart from the count of blocks, at
-  2^56. That some scale fits the learned pulse is checked on each strip.
-- Each block is read from a path that has the least squared error over all the samples after the
-  preamble, up to the one that lets it out. That holds for any pulse, however far along the strip.
-  Later samples may favor another path, but the block has gone by then.
-- A block that the detector finds with good parity goes out unchanged, with no patch.
-- Any other block gets one patch, which restores its parity. No listed pattern inside the block that
-  would also restore it leaves less squared error in the 70 samples that the block reaches. Picking out
-  the last five bits of the block before it, which reach those samples too, is only tested.
-- Scaled samples are rounded to the nearest, or clipped. A sample that the learned pulse predicts
-  exactly is never scaled to be nearer to what other bits predict. That a clean strip reads back is
-  only tested, since it also takes exact learning, and that no other path ties.
-- A block that's flat or fits badly has all 64 positions doubtful, each once and in order, and they
-  come out with its bytes. Both rules are applied exactly, to the preamble's variance and noise as
-  measured. Measuring those is only tested. If that variance is above zero, 32 stuck samples after the
-  preamble flag each block that they touch.
-- Any other block has just the doubtful bits that its patterns give it, at their places on the strip
-  and in order. Choosing those bits is only tested.
-- Finding a block damaged changes no byte or patch of a reader's, and never makes `push` fail. That it
-  doesn't change what `finish` says is only tested.
-- Every block comes out after exactly the delay. A strip isn't refused before its preamble's last
-  sample or after it has been accepted, and a refused one gives out nothing.
+- No index or sum in the writer, the reader or the scanner goes out of range, until a count of samples
+  or blocks reaches 2^56. That the learned pulse can be scaled to fit is checked on each strip.
+
+**Blocks.** These rules are proved of the detector, which is the part that turns samples into blocks for
+both a reader and a scanner. It's only tested that a reader gives it the right samples, and that its
+bytes, doubts and patches reach you unchanged.
+- Before any patch, a block's bits come from a reading with the least squared error, over all the
+  samples from the preamble's end until the block comes out. That holds for any pulse, however far
+  along the strip. Later samples may favor another reading, but the block has gone by then.
+- A block that's read with good parity goes out unchanged, with no patch.
+- Any other block gets one patch, which restores its parity. Of the listed patterns inside the block
+  that would do so, none leaves less squared error in the 70 samples that the block reaches. The last
+  five bits of the block before also reach those samples, and picking them out is only tested.
+- Scaling rounds each sample to the nearest, or clips it. It never makes a sample that the pulse
+  predicts exactly fit the wrong bits better than the right ones. That a whole clean strip reads back
+  is only tested.
+- In a block that's flat or fits badly, all 64 positions are doubtful. They come out with its bytes,
+  each once and in order. Both rules depend on the preamble's variance and noise, and measuring those
+  is only tested.
+- If 32 samples in a row after the preamble are all the same, each block that they touch is flat,
+  provided that the preamble's variance is above zero.
+- In any other block, the doubtful positions are those of the bits that were chosen as doubtful, in
+  order. Choosing those bits is only tested.
+- Finding a block damaged changes none of its bytes, nor its patch.
+
+**A reader.** Which preambles it accepts is only tested, and so is all that `finish` says, including
+whether the strip is whole.
+- Every block comes out after exactly the delay.
+- A strip can only be refused at its preamble's last sample, so later damage never makes `push` fail. A
+  refused strip gives out nothing.
 - Splitting the samples among calls never changes the output, or whether the strip is refused.
 
-The claims about blocks start at the detector. That the reader hands it the strip's own samples is only
-tested.
-
-Of a scanner:
-- No index or sum goes out of range, apart from the counts of samples and blocks, at 2^56. That some
-  scale fits a pulse is checked on each strip, as it is for a reader.
+**A scanner.** These rules are proved of its events. It's only tested that it finds every strip, that it
+picks the right start and end, that `is_whole` is right, and that `scan` gathers the events correctly.
 - Every strip that starts ends exactly once, before the next one starts and by the time the scanner is
   finished. No block comes outside a strip, and no strip runs past the capture's end.
 - Until the scanner is finished, each block comes out exactly 400 samples after its parity bit, and each
   end 335 samples after its strip's last. A strip has as many blocks as a reader gives for its samples.
-- A strip only starts where a reader would accept a preamble. Its detector learns from the same sums as
-  a reader's would there, and is given the strip's own samples, in order. That its blocks and pulse are
-  then the same as a reader's is only tested. So is finding the right starts and ends.
-- A strip whose preamble has any noise never stays open after 16 flat blocks in a row. That a strip
-  with a clean preamble and a later flaw doesn't either is only tested.
-- Only the next strip or the capture's end cuts a strip short if its last 16 blocks aren't all flat, or
-  if it's still clean and its first tap isn't zero. That the search picks a start with such a tap is
-  only tested. So is that a strip is whole if its sixteenth flat block is its last.
+- A strip only starts where a reader would accept a preamble. Its detector learns from that preamble,
+  and is given the strip's own samples, in order. That its blocks and pulse are then the same as a
+  reader's is only tested.
+- A strip never stays open after 16 flat blocks in a row, unless it's still clean. That's proved if its
+  preamble has any noise, and only tested if its first flaw comes later.
+- Fewer than 16 flat blocks in a row are never taken for blank tape.
+- A strip that's still clean is never taken for blank tape. That's proved if the first tap of its
+  learned pulse isn't zero. That the scanner picks a start where it isn't is only tested.
 - Splitting a capture among calls never changes the events. Clearing them in between is only tested.
 
 ## What's only tested
