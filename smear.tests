@@ -214,6 +214,68 @@ test "a badly misread postamble may leave three times the preamble's noise power
   if last == 671 { reader.finish() } else { expect reader.finish() fails :cut_short }
 }
 
+// Decodes by the one call, and checks that one sample at a time gives the same.
+fn decode_both_ways(samples: [i16]) -> Output {
+  var reader = Reader.new(), output = Output {}
+  for sample in samples { reader.push([sample], edit output) }
+  if can_finish(reader) {
+    expect decode(samples) == output
+  } else {
+    expect decode(samples) fails :cut_short
+  }
+
+  reader.finish()
+  output
+}
+
+// Sets the samples from `first` to `last` to zero.
+fn silenced(take samples: List<i16>, first: Int, last: Int) -> List<i16> {
+  samples[first..last + 1].fill(0)
+  samples
+}
+
+test "a cut is reported after a spike in the preamble" {
+  var samples = Channel { taps: [2000.0] }.read(encode(digits))
+  samples[100] = 30_000
+  expect decode_both_ways(samples) == Output { bytes: copy digits.bytes }
+  expect decode_both_ways(samples[..each(390, 455, 520, 585, 650)]) fails :cut_short
+}
+
+test "blank tape isn't the postamble after a dropout in the preamble" {
+  samples = silenced(strip_a(), 100, 199)
+  expect decode_both_ways(samples).bytes == digits.bytes
+
+  (size, blank) = each((520, 650), (715, 130))
+  expect decode_both_ways(samples[..size] + silence(blank)) fails :cut_short
+}
+
+test "blank tape isn't the postamble in loud noise" {
+  samples = Channel.gaussian(1.0, 5.0).read(encode(digits))
+  expect decode_both_ways(samples).bytes.size == 40
+  expect decode_both_ways(samples[..520] + silence(650)) fails :cut_short
+}
+
+test "a postamble with twelve bits misread has to meet the limits on both noise and variance" {
+  (roughness, size, is_whole) = each(
+    (540, 400, true),
+    (540, 500, false),
+    (540, 1000, false),
+    (320, 200, true),
+    (300, 200, false),
+  )
+
+  var samples = roughened(plain_head.read(encode(digits)), i16(roughness))
+  for edit sample in samples[660..672] {
+    sample = i16(if sample > 0 { -size } else { size })
+  }
+
+  if is_whole {
+    expect decode_both_ways(samples).bytes == digits.bytes
+  } else {
+    expect decode_both_ways(samples) fails :cut_short
+  }
+}
+
 test "any samples can follow a preamble" (samples: List<i16>) {
   var reader = Reader.new(), output = Output {}
   reader.push(Channel.gaussian(1.0, 20.0).read(layout.preamble), edit output)
