@@ -159,6 +159,11 @@ fn Stage.add(edit self, frame: Frame, edit output: Output) {
 // Checks that the samples stopped at the end of the postamble. There's nothing to flush, since that
 // has already pushed the last block out.
 pub fn Reader.finish(self) fails Problem {
+  // It only succeeds after a whole number of frames, and never if the last one ends in silence.
+  claim if succeeds {
+    @taken() % 65 == 0 and @stage is :reading(detector) and not detector.ends_in_silence()
+  }
+
   match @stage {
     :training(_) => fail :cut_short
     :reading(detector) => if @filled > 0 or not detector.is_at_end() { fail :cut_short }

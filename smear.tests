@@ -276,6 +276,46 @@ test "a postamble with twelve bits misread has to meet the limits on both noise 
   }
 }
 
+// Overwrites a stretch of the preamble, from one sample to half of it, with any level and noise.
+fn with_damaged_preamble(take samples: List<i16>, seed: Int) -> List<i16> {
+  var rng = random.new(seed)
+  size = [1, rng.between(2, 160), rng.between(50, 80)][rng.below(3)]
+  offset = [0.0, 0.0, 4000.0 * rng.normal(), 30_000.0 * rng.normal()][rng.below(4)]
+  noise = [0.0, 400.0, 1200.0, 6000.0][rng.below(4)]
+  at = rng.between(0, 325 - size)
+  damage = Channel { taps: [], offset, noise }.read(List.filled(size, false), seed)
+  samples[at..at + size].copy_from(damage)
+  samples
+}
+
+test "no damage to the preamble lets a reader finish anywhere but at the strip's end" (seed: Int) {
+  channel = each(Channel.lorentzian(2.5, 20.0), Channel.gaussian(1.0, 20.0), peaked_head)
+  strip = with_damaged_preamble(channel.read(encode(digits), seed), seed)
+  beyond = Channel { ..channel, taps: [] }.read([false; 195], seed)
+
+  var reader = Reader.new(), output = Output {}
+  for at, sample in strip + beyond {
+    reader.push([sample], edit output) catch :no_preamble { return }
+    if at + 1 != strip.size { expect reader.finish() fails :cut_short }
+  }
+}
+
+test "silence is never the postamble, whatever the head and the noise" (
+  taps: [SmallTap; 6],
+  level: SmallTap,
+  seed: Int,
+) {
+  noise = F64(taps.sum(tap => tap * tap)).sqrt() * each(0.0, 0.6, 0.9)
+  strip = Channel { taps: taps.map(tap => F64(tap)), noise }.read(encode(digits), seed)
+
+  var reader = Reader.new(), output = Output {}
+  reader.push(strip[..each(325, 520, 715)], edit output) catch :no_preamble { return }
+  for _ in 0..3 {
+    reader.push([i16(level); 65], edit output)
+    expect reader.finish() fails :cut_short
+  }
+}
+
 test "any samples can follow a preamble" (samples: List<i16>) {
   var reader = Reader.new(), output = Output {}
   reader.push(Channel.gaussian(1.0, 20.0).read(layout.preamble), edit output)

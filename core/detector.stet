@@ -38,9 +38,18 @@ pub type Detector {
   claim @trellis.taps() == @scale.taps and @trellis.samples().size == @frames * block_bits
   claim if @frames > 0 { @held == @trellis.samples()[(@frames - 1) * block_bits..] }
   claim @flatness.samples().size == @frames * block_bits
+  claim if @ends_in_silence() {
+    every n in memory..block_bits { @held[n] == @held[memory] }
+  }
 
 // Every sample that the detector has been given, before scaling.
 pub spec fn Detector.samples(self) -> [i16] { @flatness.samples() }
+
+// Whether the last 60 of those are all the same, at any level.
+pub spec fn Detector.ends_in_silence(self) -> Bool {
+  (samples, size) = (@samples(), @samples().size)
+  size >= 60 and every n in size - 60..size { samples[n] == samples[size - 1] }
+}
 
 // Whether `count` blocks or more have come out, and the last `count` were flat.
 pub spec fn Detector.ends_flat(self, count: Int) -> Bool {
@@ -115,6 +124,9 @@ pub fn Detector.add(edit self, frame: Frame, edit output: Output) {
 
 // Whether the latest frame is the postamble, so that every block has come out.
 pub fn Detector.is_at_end(self) -> Bool {
+  // Whatever the preamble taught, silence is never the postamble.
+  claim if @ends_in_silence() { not result }
+
   if @frames == 0 { return false }
   ending.reads_as_postamble(@trellis.latest_bits())
     or ending.fits_postamble(@scale.taps, @pulse.noise * @scale.ratio(), @held)
