@@ -31,6 +31,7 @@
 15. A scanner never fails. Its memory is fixed and nothing overflows, however long the capture and
     however many strips it holds.
 16. A dropout that leaves fewer than 16 flat blocks in a row never ends a strip.
+17. However noisy or damaged the preamble was, a reader never takes silence for the postamble.
 
 ## Other rules
 - A preamble is refused unless the pulse that fits it explains more than half of its samples' variance.
@@ -48,7 +49,9 @@
 - If patches tie, the pattern that's listed first wins, and then the earliest start.
 - A parity bit has no position, so a patch of that bit alone shows only in `patches`.
 - For a reader, the last 65 samples count as the postamble if at most 10 of its first 60 bits are
-  misread, or if it leaves the last 60 of them with at most three times the preamble's noise power.
+  misread. With more, its mean squared error on the last 60 of them must be at most three times the
+  preamble's noise power, and also less than half of their variance about their own mean. If those 60
+  are all the same, they never count. All of this goes by the scaled and clipped samples.
 - A reader only looks for the postamble in `finish`. If samples follow it, `push` reads it and them as
   more blocks. So it accepts two strips back to back as one, and the second one's bytes are wrong.
 - A start is acceptable to a scanner if a reader would accept the 325 samples from there on. Among the

@@ -127,6 +127,11 @@ A reader gives out a block exactly 65 samples after the sample of its parity bit
 are 1, 11, 101, 111, 1001, 1111, 10101, 11011 and 11111. Those with an odd number of ones can restore
 parity, and the others find doubtful bits in blocks that pass.
 
+`finish` takes the last 65 samples for the postamble if at most 10 of its first 60 bits are misread. With
+more, its mean squared error on the last 60 samples must be at most three times the preamble's noise
+power, and also less than half of their variance about their own mean. If those 60 are all the same,
+they're never the postamble. All of this goes by the scaled and clipped samples.
+
 ## Damaged blocks
 All 64 positions of a damaged block are doubtful. Its bytes and its patch are what they'd be anyway,
 and damage is no failure. A block is damaged if it's flat, or fits badly, or both. The preamble's
@@ -149,6 +154,8 @@ variance and noise power are those of the 320 samples that the pulse is learned 
   Gaussian channel below.
 - The strip doesn't record its length, and only the postamble marks its end. So a strip whose postamble
   is destroyed counts as cut short, and a cut just after data that's written like it looks whole.
+- In very loud noise, `finish` refuses some whole strips. On the Gaussian channel below, it refused one in
+  250 at 5 dB, and one in seven at 3 dB. A wider blur fares worse: at width 2, it was one in ten at 5 dB.
 - There's no run-length code. Data that copies the scrambler's key for hundreds of bits is written as
   one long run. With noise, a head that only sees changes can read much of that run inverted, even at
   20 dB. With a weak head, just rounding its samples to whole numbers can be noise enough. Such a run is
@@ -231,8 +238,10 @@ bytes, doubts and patches reach you unchanged.
   order. Choosing those bits is only tested.
 - Finding a block damaged changes none of its bytes, nor its patch.
 
-**A reader.** Which preambles it accepts is only tested, and so is all that `finish` says, including
-whether the strip is whole.
+**A reader.** Which preambles it accepts is only tested, and so is the rest of what `finish` says,
+including that it accepts a whole strip.
+- `finish` fails partway through a block, and whenever the last 60 samples that the detector was given are
+  all the same. That holds at any level, however noisy or damaged the preamble was.
 - Every block comes out after exactly the delay.
 - A strip can only be refused at its preamble's last sample, so later damage never makes `push` fail. A
   refused strip gives out nothing.
@@ -264,10 +273,10 @@ picks the right start and end, that `is_whole` is right, and that `scan` gathers
   rules picks. It measures the preamble's variance for itself.
 - Clean strips read back through any pulse of whole numbers, and the reader recovers after a stretch
   of garbage.
-- `finish` reports a strip that's cut short, or that runs on into blank tape or noise. It goes by what
-  the last samples look like, so it can miss a cut between two blocks: about one in a million or fewer
-  at 10 dB, and up to one in a hundred at 5 dB. A badly misread postamble may leave three times the
-  preamble's noise power, and no more.
+- `finish` reports a strip that's cut short, or that runs on into blank tape or noise, even after damage
+  to its preamble. It goes by what the last samples look like, so it can miss a cut between two blocks.
+  From 3 to 20 dB, it missed at most 4 in a million, or 23 with a dropout in the preamble and a Gaussian
+  blur of width 2.
 - A block passes if it has an even number of ones. The proofs take that test of parity as given.
 - The scale is about as large as fits. The proofs would also hold for one too coarse to be useful.
 - A scan's starts, ends, pulses, bytes, doubts and patches match those of a plain version, which tries a

@@ -159,9 +159,25 @@ test "a reader can finish at a strip's last sample, and at no other" (
   }
 }
 
-test "a whole strip is accepted in noise so loud that much of it is misread" (seed: Int) {
+test "a whole strip is accepted in very loud noise, unless its postamble explains too little" (
+  seed: Int,
+) {
   channel = each(Channel.lorentzian(2.5, 3.0), Channel.gaussian(1.0, 3.0))
-  expect decode(channel.read(encode(random_bytes(16, seed)), seed)).bytes.size == 16
+  samples = channel.read(encode(random_bytes(16, seed)), seed)
+  if plain_misread(samples, encode("")[325..]) <= 10 or plain_explains_half(samples) {
+    expect decode(samples).bytes.size == 16
+  } else {
+    expect decode(samples) fails :cut_short
+  }
+}
+
+// Whether the postamble's mean squared error on the last 60 samples, once they're scaled, is less
+// than half of their variance.
+fn plain_explains_half(samples: [i16]) -> Bool {
+  scale = training_of(samples).scale()
+  last = scale.apply(frame_at(samples, samples.size - 65))[5..]
+  error = plain.squared_error(scale.taps, last, encode("")[325..])
+  F64(error) / 60.0 < plain.variance(last.map(sample => i16(sample))) / 2.0
 }
 
 test "a cut is reported even in loud noise" {
@@ -200,18 +216,6 @@ fn roughened(take samples: List<i16>, amount: i16) -> List<i16> {
   }
 
   samples
-}
-
-// Too many of its bits are misread either way, so only the noise that it leaves can decide.
-test "a badly misread postamble may leave three times the preamble's noise power, and no more" {
-  var samples = roughened(plain_head.read(encode(digits)), 540)
-  last = each(671, 673)
-  for n in 660..=last { samples[n] = -samples[n] }
-
-  var reader = Reader.new(), output = Output {}
-  reader.push(samples, edit output)
-  expect output.bytes == digits.bytes and output.patches.is_empty()
-  if last == 671 { reader.finish() } else { expect reader.finish() fails :cut_short }
 }
 
 // Decodes by the one call, and checks that one sample at a time gives the same.
@@ -845,19 +849,25 @@ fn frame_at(capture: [i16], at: Int) -> Frame {
   frame
 }
 
-fn plain_whole_end(capture: [i16], start: Int, limit: Int) -> Int? {
+fn training_of(strip: [i16]) -> Training {
   var training = Training.new()
-  for at in start..start + 325 by 65 { training.add(frame_at(capture, at)) }
+  for at in 0..325 by 65 { training.add(frame_at(strip, at)) }
+  training
+}
 
-  scale = training.scale()
-  postamble = copy encode("")[325..]
+// How many of the first 60 bits of a strip's last frame are read as other than these.
+fn plain_misread(strip: [i16], expected: [Bool]) -> Int {
+  scale = training_of(strip).scale()
   var paths = Trellis.new(scale.taps)
+  for at in 325..strip.size by 65 { paths.advance(scale.apply(frame_at(strip, at))) }
+  bits = paths.latest_bits()
+  List.filled_by(60, n => n).count(n => ((bits >> n) & 1 == 1) != expected[n])
+}
+
+fn plain_whole_end(capture: [i16], start: Int, limit: Int) -> Int? {
+  postamble = copy encode("")[325..]
   for end in start + 390..=limit by 65 {
-    paths.advance(scale.apply(frame_at(capture, end - 65)))
-    bits = paths.latest_bits()
-    if List.filled_by(60, n => n).count(n => ((bits >> n) & 1 == 1) != postamble[n]) <= 4 {
-      return end
-    }
+    if plain_misread(capture[start..end], postamble) <= 4 { return end }
   }
 
   none

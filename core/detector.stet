@@ -127,7 +127,7 @@ pub fn Detector.is_at_end(self) -> Bool {
   // Whatever the preamble taught, silence is never the postamble.
   claim if @ends_in_silence() { not result }
 
-  if @frames == 0 { return false }
+  if @frames == 0 or ending.is_silent(@held) { return false }
   ending.reads_as_postamble(@trellis.latest_bits())
     or ending.fits_postamble(@scale.taps, @pulse.noise * @scale.ratio(), @held)
 }

@@ -16,6 +16,15 @@ const max_misread_in_scan = 4
 // Noise like the preamble's almost never goes beyond this, so a whole strip isn't refused for it.
 const max_noise_ratio = 3.0
 
+// That limit is loose after a bad preamble, so the error must also be less than this part of the
+// samples' own variance. Blank tape, or other bits, leave all of it or more.
+const variance_divisor = 2
+
+// Whether the samples never change. Then they're no postamble, whichever bits explain them best.
+pub fn is_silent(samples: [Sample; block_bits]) -> Bool {
+  samples[memory..].all(sample => sample == samples[memory])
+}
+
 // Whether the bits that the detector found are nearly the postamble's. This holds in spite of a
 // spike, or a gain or an offset that has drifted.
 pub fn reads_as_postamble(bits: u64) -> Bool { count_misread(bits) <= max_misread }
@@ -27,18 +36,23 @@ fn count_misread(bits: u64) -> Int {
   ((bits ^ postamble.payload) % (u64(1) << compared)).count_ones()
 }
 
-// Whether the postamble explains the samples about as well as the preamble did its own. This holds
-// in noise so loud that many bits are misread. `noise` is a root mean square, in scaled units.
+// Whether the postamble explains most of the samples' variance, and about as well as the preamble
+// did its own. This holds in noise so loud that many bits are misread. `noise` is a root mean
+// square, in scaled units.
 pub fn fits_postamble(taps: Taps, noise: F64, samples: [Sample; block_bits]) -> Bool {
-  var error = 0
+  var error = 0, total = 0, squares = 0
   for n in memory..block_bits {
-    var miss = Int(samples[n])
+    sample = Int(samples[n])
+    var miss = sample
     for k, tap in taps {
       miss -= if postamble.bit(n - k) { tap } else { -tap }
     }
 
     error += miss * miss
+    total += sample
+    squares += sample * sample
   }
 
   F64(error) / F64(compared) <= max_noise_ratio * noise * noise
+    and variance_divisor * compared * error < compared * squares - total * total
 }

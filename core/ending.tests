@@ -26,3 +26,16 @@ test "the postamble may leave three times the preamble's noise power, and no mor
   samples[64] -= 60 + beyond
   expect fits_postamble([100, 0, 0, 0, 0, -40], 10.0, samples) == (beyond == 0)
 }
+
+test "its error must also be less than half of the samples' variance about their own mean" {
+  var samples: [Sample; block_bits] = [512; block_bits]
+  for n in 5..65 {
+    samples[n] = if postamble.bit(n) { 175 } else { -25 }
+  }
+
+  // These misses bring it to exactly half, or a little less.
+  within = each(i16(0), 1)
+  samples[5] -= 150
+  samples[64] -= 50 + within
+  expect fits_postamble([100, 0, 0, 0, 0, 0], 1000.0, samples) == (within == 1)
+}
