@@ -515,6 +515,17 @@ test "a strip with dropouts has no wrong bit that isn't doubtful" {
   expect output.doubtful.size <= 65 * 3 * 64
 }
 
+test "a dropout in the preamble makes every position doubtful" {
+  expect decode_both_ways(silenced(strip_a(), 100, 199))
+    == Output { bytes: copy digits.bytes, doubtful: whole_blocks(0, 4) }
+}
+
+test "that takes 64 samples with less than an eighth of the preamble's variance" {
+  (last, doubtful) = each((156, List<Int>()), (157, whole_blocks(0, 4)))
+  expect decode_both_ways(silenced(plain_head.read(encode(digits)), 100, last))
+    == Output { bytes: copy digits.bytes, doubtful }
+}
+
 // Only a type that owns no memory and borrows none can be passed here.
 fn has_fixed_size<T: Plain>(_value: T) -> Bool { true }
 
@@ -755,6 +766,12 @@ test "a block that only fits badly doesn't count as flat, and sets the count bac
 
   capture = with_dropout(with_dropout(capture, 485, 1399), 1525, 2439)
   expect outlines(capture) == [whole_c(whole_blocks(2, 32))]
+}
+
+test "a dropout in the preamble makes every block doubtful, and none of them flat" {
+  capture = silenced(strip_c(), 100, 199)
+  expect outlines(capture) == [whole_c(whole_blocks(0, 39))]
+  expect scan(capture)[0].output.bytes == digits.repeat(8).bytes
 }
 
 test "a strip is whole if its sixteenth flat block is its last, and not if one more follows" {
