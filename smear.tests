@@ -768,6 +768,22 @@ test "a block that only fits badly doesn't count as flat, and sets the count bac
   expect outlines(capture) == [whole_c(whole_blocks(2, 32))]
 }
 
+test "wherever a dropout is in the preamble, a reader and a scanner doubt every position" (
+  lead: u8,
+  seed: Int,
+) {
+  var rng = random.new(seed)
+  channel = each(Channel.lorentzian(2.5, 20.0), Channel.gaussian(1.0, 20.0))
+  size = rng.between(70, 110)
+  at = rng.between(5, 325 - size)
+  var strip = channel.read(encode(rng.bytes(40)), seed)
+  strip[at..at + size].copy_from(Channel { ..channel, taps: [] }.read(List.filled(size, false), at))
+
+  expect read_anew(strip).doubtful == whole_blocks(0, 4)
+  expect outlines(silence(lead) + strip + silence(5)).map(found => found.doubtful)
+    == [whole_blocks(0, 4)]
+}
+
 test "a dropout in the preamble makes every block doubtful, and none of them flat" {
   capture = silenced(strip_c(), 100, 199)
   expect outlines(capture) == [whole_c(whole_blocks(0, 39))]

@@ -84,6 +84,7 @@ test "far along a strip, positions and keys go on from the number of blocks so f
 }
 
 // A strip of twelve blocks, with a few stretches of it faded, stuck, shifted or drowned in noise.
+// One of them starts in the preamble.
 fn damaged_strip(seed: Int) -> List<i16> {
   var rng = random.new(seed), written = List<Bool>()
   var strip = Writer.start(edit written)
@@ -98,8 +99,8 @@ fn damaged_strip(seed: Int) -> List<i16> {
   }
 
   var samples = Channel { ..head, offset: 2000.0 * rng.normal() }.read(written, seed)
-  for _ in 0..4 {
-    start = rng.between(300, samples.size - 1)
+  for stretch in 0..5 {
+    start = if stretch < 4 { rng.between(300, samples.size - 1) } else { rng.below(300) }
     gain = [0.0, 0.3, 0.4, 1.0][rng.below(4)]
     offset = [0.0, 0.0, 2000.0, 25_000.0][rng.below(4)]
     noise = [0.0, 0.0, 1400.0, 4000.0][rng.below(4)]
@@ -125,6 +126,7 @@ test "just the damaged blocks are wholly doubtful, and nothing else changes" (se
   scaled = frames.flat_map(frame => copy scale.apply(frame)[..])
   noise_power = (detector.pulse.noise * scale.ratio()).powi(2)
   variance = plain.variance(samples[5..325]) * scale.ratio().powi(2)
+  has_dropout = plain.has_preamble_dropout(samples)
 
   for index, frame in frames[layout.preamble_frames..] {
     earlier = expected.doubtful.size
@@ -136,7 +138,8 @@ test "just the damaged blocks are wholly doubtful, and nothing else changes" (se
     after = List.filled_by(5, at => (blind.trellis.trace_back().1 >> at) % 2 == 1)
     bits = bits_given_out(expected)[65 * block..] + after
     error = F64(plain.squared_error(scale.taps, scaled[325 + 65 * block..][..70], bits)) / 70.0
-    if plain.is_flat(samples, block) or (error > 3.0 * noise_power and error > variance / 16.0) {
+    fits_badly = error > 3.0 * noise_power and error > variance / 16.0
+    if has_dropout or plain.is_flat(samples, block) or fits_badly {
       expected.doubtful.truncate(earlier)
       for at in 0..64 { expected.doubtful.push(64 * block + at) }
     }

@@ -91,3 +91,13 @@ pub fn is_flat(samples: [i16], block: Int) -> Bool {
 
   false
 }
+
+// Whether 64 of the samples that a strip's pulse is learned from are a dropout.
+pub fn has_preamble_dropout(samples: [i16]) -> Bool {
+  limit = variance(samples[5..325]) / 8.0
+  for start in 5..=325 - 64 {
+    if variance(samples[start..start + 64]) < limit { return true }
+  }
+
+  false
+}
