@@ -20,8 +20,8 @@
 8. A strip that's written today reads tomorrow, so the preamble, the scrambler, the blocks' layout and
    the postamble never change.
 9. A reader finishes only where the strip ends, as far as its samples can tell.
-10. Every position of a damaged block, one that's flat or fits badly, is doubtful. Any other block has
-    just the doubts that its patch and its close rivals give it.
+10. Every position of a damaged block is doubtful: one that's flat, or fits badly, or follows a preamble
+    with a dropout. Any other block has just the doubts that its patch and its close rivals give it.
 11. Doubt never changes a byte or a patch, or whether `push` or `finish` fails.
 12. A block's doubts come out with its bytes, each once and in order, so rules 6 and 7 cover them too.
 13. A scanned strip's bytes, doubts and patches are exactly what a new reader gives for the samples from
@@ -46,6 +46,9 @@
 - Flatness goes by the samples as they were given, and fit by the scaled and clipped ones. The
   preamble's variance and noise power are scaled to match, with no rounding. A stretch or a block
   that's exactly at a limit isn't damaged.
+- A preamble has a dropout if any 64 successive samples, among the 320 that the pulse is learned from,
+  have less than an eighth of their variance. That goes by the samples as they were given, and makes no
+  block flat.
 - If patches tie, the pattern that's listed first wins, and then the earliest start.
 - A parity bit has no position, so a patch of that bit alone shows only in `patches`.
 - For a reader, the last 65 samples count as the postamble if at most 10 of its first 60 bits are

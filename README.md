@@ -134,8 +134,9 @@ they're never the postamble. All of this goes by the scaled and clipped samples.
 
 ## Damaged blocks
 All 64 positions of a damaged block are doubtful. Its bytes and its patch are what they'd be anyway,
-and damage is no failure. A block is damaged if it's flat, or fits badly, or both. The preamble's
-variance and noise power are those of the 320 samples that the pulse is learned from.
+and damage is no failure. A block is damaged if it's flat, or fits badly, or follows a preamble with a
+dropout. The preamble's variance and noise power are those of the 320 samples that the pulse is learned
+from.
 
 - **Flat.** A stretch of 32 successive samples after the preamble is flat if their variance about their
   own mean is less than an eighth of the preamble's. A block is flat if even one of its own 65 samples
@@ -144,6 +145,9 @@ variance and noise power are those of the 320 samples that the pulse is learned 
 - **Fits badly.** A block's bits reach 70 samples. It fits badly if their mean squared error, after any
   patch, is more than three times the preamble's noise power, and also more than a sixteenth of the
   preamble's variance.
+- **A dropout in the preamble.** A preamble has one if any 64 successive samples among those 320, as they
+  were given, have a variance about their own mean of less than an eighth of the preamble's. That spoils
+  the pulse, so every block of the strip is damaged. It makes none of them flat.
 
 ## Limits
 - Samples can't always show damage. A short dropout or a lost sample can still go unflagged: at 20 dB,
@@ -152,6 +156,12 @@ variance and noise power are those of the 320 samples that the pulse is learned 
   clipped before its error is measured, so a single one may not make its block fit badly.
 - A flat block may well be right. Some sound blocks are flat by chance, such as one in 7,000 on the
   Gaussian channel below.
+- A shorter dropout in a preamble can go unflagged. On the Gaussian channel at 20 dB, one of 50 samples
+  left wrong bits that weren't doubtful in 3% of strips of 400 bytes. A long one can go unflagged too, if
+  it still has the head's noise: one in five did at 10 dB, and most at 8 dB.
+- A strip that's flagged for its preamble may well be right. On the Lorentzian channel at 20 dB, over 99%
+  were, after a dropout of 100 samples. A spike that dwarfs the signal can flag a strip too, since it
+  raises the preamble's variance.
 - The strip doesn't record its length, and only the postamble marks its end. So a strip whose postamble
   is destroyed counts as cut short, and a cut just after data that's written like it looks whole.
 - In very loud noise, `finish` refuses some whole strips. On the Gaussian channel below, it refused one in
@@ -232,6 +242,8 @@ bytes, doubts and patches reach you unchanged.
 - In a block that's flat or fits badly, all 64 positions are doubtful. They come out with its bytes,
   each once and in order. Both rules depend on the preamble's variance and noise, and measuring those
   is only tested.
+- After a dropout in the preamble, every position of every block is doubtful. The dropout is looked for in
+  just the samples that the pulse is learned from. This rule depends on the preamble's variance too.
 - If 32 samples in a row after the preamble are all the same, each block that they touch is flat,
   provided that the preamble's variance is above zero.
 - In any other block, the doubtful positions are those of the bits that were chosen as doubtful, in
@@ -269,7 +281,7 @@ picks the right start and end, that `is_whole` is right, and that `scan` gathers
 - The learned pulse is exact for a clean preamble, and close for a noisy one. A preamble is refused at
   exactly half of the variance, and accepted just above it.
 - Doubtful bits, and which patch wins a tie, match a plain version that tries every pattern.
-- On strips with random damage, the wholly doubtful blocks are those that a plain version of the two
+- On strips with random damage, the wholly doubtful blocks are those that a plain version of the three
   rules picks. It measures the preamble's variance for itself.
 - Clean strips read back through any pulse of whole numbers, and the reader recovers after a stretch
   of garbage.

@@ -9,7 +9,8 @@ part proofs/splitting
 import ./core/costs
 import ./core/detector { Detector }
 import ./core/layout
-import ./core/pulse { Frame, Training }
+import ./core/preamble { Preamble }
+import ./core/pulse { Frame }
 import ./core/scanner
 import ./core/writer
 
@@ -60,10 +61,12 @@ Problem is Shown {
   }
 }
 
-type Stage = training(Training) | reading(Detector) | refused
+type Stage = training(Preamble) | reading(Detector) | refused
 
 // Training ends as soon as it has the whole preamble.
-fn Stage.is_sound(self) -> Bool { not (self is :training(training) and training.is_complete()) }
+fn Stage.is_sound(self) -> Bool {
+  not (self is :training(seen) and seen.training.is_complete())
+}
 
 // Reads one strip, a piece at a time. It's made of fixed arrays, and holds nothing on the heap.
 pub type Reader { frame: Frame, filled: Size, stage: Stage } where filled < block_bits
@@ -74,7 +77,7 @@ spec fn Reader.taken(self) -> Int { @stage.frames() * block_bits + @filled }
 
 spec fn Stage.frames(self) -> Int {
   match self {
-    :training(training) => training.frames
+    :training(seen) => seen.training.frames
     :reading(detector) => layout.preamble_frames + detector.frames
     :refused => layout.preamble_frames
   }
@@ -86,7 +89,7 @@ spec fn bytes_due(samples: Int) -> Int { 8 * (max(samples - 325 - 65, 0) / 65) }
 pub fn Reader.new() -> Reader {
   claim result.taken() == 0
 
-  Reader { frame: [0; block_bits], filled: 0, stage: :training(Training.new()) }
+  Reader { frame: [0; block_bits], filled: 0, stage: :training(Preamble.new()) }
 }
 
 // Takes the strip's next samples, and adds the blocks that are now due to `output`. If the preamble
@@ -148,10 +151,14 @@ fn Stage.add(edit self, frame: Frame, edit output: Output) {
 
   if edit self is :reading(detector) {
     detector.add(frame, edit output)
-  } else if edit self is :training(training) {
-    training.add(frame)
-    if training.is_complete() {
-      self = if training.found_preamble() { :reading(Detector.new(training)) } else { :refused }
+  } else if edit self is :training(seen) {
+    seen.add(frame)
+    if seen.training.is_complete() {
+      self = if seen.training.found_preamble() {
+        :reading(Detector.new(seen.training, seen.samples()))
+      } else {
+        :refused
+      }
     }
   }
 }

@@ -1,6 +1,7 @@
 import codec
 import random
 import ./core/plain
+import ./core/pulse { Training }
 import ./core/trellis { Trellis }
 import ./simulation { Channel }
 

@@ -1,5 +1,5 @@
-// Decides whether a block is damaged: whether it fits badly, or is flat. Listed patterns say little
-// about such a block's mistakes, so all of it is doubtful.
+// Decides whether a block is damaged: whether it fits badly, is flat, or follows a preamble with a
+// dropout. Listed patterns say little about such a block's mistakes, so all of it is doubtful.
 
 part proofs/stretches
 
@@ -43,20 +43,20 @@ const reach = stretch_size - 1
 spec fn total_of(samples: [i16]) -> Int { samples.sum(sample => Int(sample)) }
 spec fn squares_of(samples: [i16]) -> Int { samples.sum(sample => Int(sample) * sample) }
 
-// The variance of the 32 samples from `start` on, multiplied by the square of 32.
-spec fn spread(samples: [i16], start: Int) -> Int {
+// The variance of the `size` samples from `start` on, multiplied by the square of `size`.
+spec fn spread(samples: [i16], start: Int, size: Int) -> Int {
   opaque
 
-  if not (0 <= start <= samples.size - 32) { return 0 }
-  stretch = samples[start..start + 32]
-  32 * squares_of(stretch) - total_of(stretch) * total_of(stretch)
+  if not (0 <= start <= start + size <= samples.size) { return 0 }
+  stretch = samples[start..start + size]
+  size * squares_of(stretch) - total_of(stretch) * total_of(stretch)
 }
 
 // Whether a flat stretch lies inside the samples, and starts at `first`, `last` or between them.
 // The preamble's variance has been multiplied by the square of 320.
 spec fn has_flat_start(samples: [i16], first: Int, last: Int, variance: Int) -> Bool {
   any start in max(first, 0)..min(last, samples.size - 32) + 1 {
-    8 * 320 * 320 * spread(samples, start) < 32 * 32 * variance
+    8 * 320 * 320 * spread(samples, start, 32) < 32 * 32 * variance
   }
 }
 
@@ -134,31 +134,60 @@ inline fn has_flat_stretch(samples: [i16], variance: Int) -> Bool {
   require stretch_size <= samples.size <= block_bits
   claim result == has_flat_start(samples, 0, samples.size, variance)
 
+  // The preamble has exactly ten stretches' worth of samples, so nothing is rounded.
+  flat_divisor * (training_size / stretch_size).pow(2) * least_spread(samples, stretch_size)
+    < variance
+}
+
+// In the preamble, this many samples in a row are a dropout if they vary as little as flat ones.
+const dropout_size = 64
+
+// Whether the samples that a pulse is learned from have a dropout.
+pub spec fn has_dropout(training: Training) -> Bool {
+  any start in 0..320 - 64 + 1 {
+    8 * 320 * 320 * spread(training.samples(), start, 64) < 64 * 64 * training.variance()
+  }
+}
+
+// A training only keeps sums, so this needs the samples that they're over.
+pub fn finds_dropout(training: Training, samples: [i16]) -> Bool {
+  proved require samples.size == training_size and samples == training.samples()
+  claim result == has_dropout(training)
+
+  // There are exactly five dropouts' worth of samples, so nothing is rounded.
+  flat_divisor * (training_size / dropout_size).pow(2) * least_spread(samples, dropout_size)
+    < training.variance()
+}
+
+// The least variance of any `size` samples in a row, multiplied by the square of `size`.
+inline fn least_spread(samples: [i16], size: Int) -> Int {
+  require 0 < size <= samples.size <= training_size
+  claim every start in 0..samples.size - size + 1 { result <= spread(samples, start, size) }
+  claim any start in 0..samples.size - size + 1 { result == spread(samples, start, size) }
+
   var total = 0, squares = 0
-  for n in 0..stretch_size {
+  for n in 0..size {
     invariant total == total_of(samples[..n]) and squares == squares_of(samples[..n])
 
     total += samples[n]
     squares += i32(samples[n]) * i32(samples[n])
   }
 
-  // The least variance of any stretch, multiplied by the square of `stretch_size`.
-  var least = stretch_size * squares - total * total
-  prove least == spread(samples, 0)
-  for start in 0..samples.size - stretch_size {
-    invariant total == total_of(samples[start..start + stretch_size])
-    invariant squares == squares_of(samples[start..start + stretch_size])
-    invariant every done in 0..start + 1 { least <= spread(samples, done) }
-    invariant any done in 0..start + 1 { least == spread(samples, done) }
+  var least = size * squares - total * total
+  prove least == spread(samples, 0, size)
+  for start in 0..samples.size - size {
+    invariant total == total_of(samples[start..start + size])
+    invariant squares == squares_of(samples[start..start + size])
+    invariant every done in 0..start + 1 { least <= spread(samples, done, size) }
+    invariant any done in 0..start + 1 { least == spread(samples, done, size) }
 
-    proof sums_slide(samples, start)
-    (leaving, entering) = (Int(samples[start]), Int(samples[start + stretch_size]))
+    proof sums_slide(samples, start, size)
+    (leaving, entering) = (Int(samples[start]), Int(samples[start + size]))
     total += entering - leaving
     squares += (entering - leaving) * (entering + leaving)
-    prove spread(samples, start + 1) == stretch_size * squares - total * total
-    least = min(least, stretch_size * squares - total * total)
+    prove spread(samples, start + 1, size) == size * squares - total * total
+    least = min(least, size * squares - total * total)
   }
 
-  // The preamble has exactly ten stretches' worth of samples, so nothing is rounded.
-  flat_divisor * (training_size / stretch_size).pow(2) * least < variance
+  least
 }

@@ -33,3 +33,35 @@ test "a stretch is flat below an eighth of the preamble's variance, and not at i
   expect flat_frames(samples, 80_000) == [false, false, false]
   expect flat_frames(samples, 80_001) == [false, true, false]
 }
+
+fn is_dropout_found(preamble: [i16]) -> Bool {
+  var training = Training.new()
+  for chunk in preamble.chunks(block_bits) {
+    var frame: Frame = [0; block_bits]
+    frame.copy_from(chunk)
+    training.add(frame)
+  }
+
+  finds_dropout(training, preamble[5..])
+}
+
+test "64 stuck samples are a dropout wherever the pulse is learned from them, and 63 never are" {
+  (size, start) = (each(63, 64), each(0..=325 - 64))
+
+  // The sample on each side of them is so loud that no dropout can include it.
+  var samples = List.filled_by(325, n => i16(if n % 2 == 0 { 1000 } else { -1000 }))
+  samples[start..start + size].fill(each(i16(0), 500))
+  if start > 0 { samples[start - 1] = 5000 }
+  if start + size < 325 { samples[start + size] = -5000 }
+  expect is_dropout_found(samples) == (size == 64 and start >= 5)
+}
+
+test "a dropout has less than an eighth of the preamble's variance, and not just that much" {
+  // The first 64 that count have a variance of 10,000, and all 320 have one of 80,000.
+  sizes = List.filled(5 + 64, 100) + List.filled(244, 300) + List.filled(12, 500)
+  var samples = List.filled_by(325, n => i16(if n % 2 == 0 { sizes[n] } else { -sizes[n] }))
+
+  beyond = each(i16(0), 1)
+  samples[324] += beyond
+  expect is_dropout_found(samples) == (beyond == 1)
+}

@@ -11,14 +11,20 @@ fn frames_of(samples: [i16]) -> List<Frame> {
   })
 }
 
+// A detector that has read the preamble of these samples.
+fn detector_of(samples: [i16]) -> Detector {
+  var training = Training.new()
+  for frame in frames_of(samples[..325]) { training.add(frame) }
+  Detector.new(training, samples[5..325])
+}
+
 // A detector that has read a noisy strip's preamble, and the frames that follow it.
 fn noisy_strip(blocks: Size) -> (Detector, List<Frame>) {
-  var rng = random.new(1), written = List<Bool>(), training = Training.new()
+  var rng = random.new(1), written = List<Bool>()
   var strip = Writer.start(edit written)
   strip.write(rng.bytes(8 * blocks), edit written)
-  frames = frames_of(Channel.lorentzian(2.5, 7.0).read(written))
-  for frame in frames[..layout.preamble_frames] { training.add(frame) }
-  (Detector.new(training), copy frames[layout.preamble_frames..])
+  samples = Channel.lorentzian(2.5, 7.0).read(written)
+  (detector_of(samples), frames_of(samples[325..]))
 }
 
 // The bits that went out, as they lie on the strip, after the preamble's last five.
@@ -116,12 +122,16 @@ fn damaged_strip(seed: Int) -> List<i16> {
 test "just the damaged blocks are wholly doubtful, and nothing else changes" (seed: Int) {
   samples = damaged_strip(seed)
   frames = frames_of(samples)
-  var training = Training.new()
-  for frame in frames[..layout.preamble_frames] { training.add(frame) }
 
   // The second detector never finds any damage.
-  var detector = Detector.new(training), output = Output {}, expected = Output {}
-  var blind = Detector { ..detector, max_error: Int.max_value(), flatness: Flatness.new(0) }
+  var detector = detector_of(samples), output = Output {}, expected = Output {}
+  var blind = Detector {
+    ..detector,
+    max_error: Int.max_value(),
+    flatness: Flatness.new(0),
+    has_dropout: false,
+  }
+
   scale = detector.scale
   scaled = frames.flat_map(frame => copy scale.apply(frame)[..])
   noise_power = (detector.pulse.noise * scale.ratio()).powi(2)
@@ -151,10 +161,8 @@ test "just the damaged blocks are wholly doubtful, and nothing else changes" (se
 test "flat blocks in a row are counted as they come out" (seed: Int) {
   samples = damaged_strip(seed)
   frames = frames_of(samples)
-  var training = Training.new()
-  for frame in frames[..layout.preamble_frames] { training.add(frame) }
 
-  var detector = Detector.new(training), output = Output {}
+  var detector = detector_of(samples), output = Output {}
   for blocks, frame in frames[layout.preamble_frames..] {
     detector.add(frame, edit output)
     flags = List.filled_by(blocks, block => plain.is_flat(samples, block))

@@ -20,13 +20,13 @@ proof fn equal_samples_add_up(samples: [i16], value: Int) {
   if samples.size > 0 { equal_samples_add_up(samples[..samples.size - 1], value) }
 }
 
-proof fn sums_slide(samples: [i16], start: Int) {
-  require 0 <= start < samples.size - 32
+proof fn sums_slide(samples: [i16], start: Int, size: Int) {
+  require size > 0, 0 <= start < samples.size - size
 
-  spec before = samples[start..start + 32]
-  spec after = samples[start + 1..start + 33]
+  spec before = samples[start..start + size]
+  spec after = samples[start + 1..start + 1 + size]
   spec leaving = Int(samples[start])
-  spec entering = Int(samples[start + 32])
+  spec entering = Int(samples[start + size])
   claim total_of(after) == total_of(before) + entering - leaving
   claim squares_of(after) == squares_of(before) + entering * entering - leaving * leaving
 }
@@ -38,7 +38,9 @@ proof fn stretches_are_shared(all: [i16], at: Int, piece: [i16], first: Int, var
   claim has_flat_start(piece, first, piece.size, variance)
     == has_flat_start(all, at + first, at + piece.size - 32, variance)
 
-  prove every start in 0..piece.size - 31 { spread(piece, start) == spread(all, at + start) }
+  prove every start in 0..piece.size - 31 {
+    spread(piece, start, 32) == spread(all, at + start, 32)
+  }
 }
 
 // Once a block has come out, later samples can't change whether it's flat.
