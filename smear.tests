@@ -819,6 +819,31 @@ test "blank tape cuts a strip short before the capture's end does, even as it's 
   expect outlines(capture).map(strip => strip.end) == [min(size, 1690)]
 }
 
+// Strip A twice, with a dropout over the first one's end and the second one's start.
+fn ruined_pair(head: Channel) -> List<i16> {
+  strip = head.read(encode(digits))
+  silenced(strip + strip, 690, 899)
+}
+
+test "a strip is cut short by the end of a preamble that the search missed" {
+  capture = ruined_pair(peaked_head)
+  first = Outline { end: 1040, is_whole: false, size: 80, doubtful: whole_blocks(5, 9) }
+  expect outlines(capture) == [first]
+  expect scan(capture)[0].output.bytes[..40] == digits.bytes
+  expect outlines(capture + strip_b()) == [first, whole_b(1430)]
+
+  // A reader doesn't look for it.
+  expect decode_both_ways(capture).bytes.size == 128
+}
+
+test "four bits of that preamble's end may be misread, and no more" {
+  (last, end, is_whole, size) = each((983, 1040, false, 80), (984, 1430, true, 128))
+  var capture = ruined_pair(plain_head)
+  for n in 980..=last { capture[n] = -capture[n] }
+  expect outlines(capture).map(strip => (strip.start, strip.end, strip.is_whole, strip.size))
+    == [(0, end, is_whole, size)]
+}
+
 // The first 20 blocks are written as one long run, whose last flat stretch reaches the next too.
 fn flat_data() -> List<u8> { written_as(0, 20) + digits.bytes }
 
