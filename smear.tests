@@ -844,6 +844,34 @@ test "four bits of that preamble's end may be misread, and no more" {
     == [(0, end, is_whole, size)]
 }
 
+// Two strips, and where the second starts. The gap is a whole number of blocks, so a reading of the
+// first stays in step with the second. A dropout takes up to `most` of the second one's samples.
+fn any_ruined_pair(seed: Int, most: Int) -> (List<i16>, Int) {
+  var rng = random.new(seed)
+  channel = [
+    Channel.lorentzian(2.5, 20.0),
+    Channel.gaussian(1.0, 20.0),
+    peaked_head,
+    plain_head,
+  ][rng.below(4)]
+  first = encode(rng.bytes(rng.below(33)))
+  lead = first + List.filled(65 * rng.below(3), false)
+  var capture = channel.read(lead + encode(rng.bytes(rng.below(33))) + [false; 5], seed)
+
+  (from, to) = (first.size - rng.between(10, 65), lead.size + rng.between(100, most))
+  blank = Channel { ..channel, taps: [] }.read(List.filled(to - from, false), seed)
+  capture[from..to].copy_from(blank)
+  (capture, lead.size)
+}
+
+test "no strip reaches the data of the next, so long as that one's preamble ends soundly" (
+  seed: Int,
+) {
+  (capture, second) = any_ruined_pair(seed, 255)
+  strip = scan(capture)[0]
+  expect strip.start <= 5 and strip.end - strip.start <= second + 325
+}
+
 // The first 20 blocks are written as one long run, whose last flat stretch reaches the next too.
 fn flat_data() -> List<u8> { written_as(0, 20) + digits.bytes }
 
@@ -876,10 +904,9 @@ fn plain_scan(capture: [i16]) -> List<Strip> {
     limit = if starts.get(n + 1) is some((next, _)) { next + 10 } else { capture.size }
     blank = plain_blank_end(capture[start..limit], pulse)
     latest = if blank is some(size) { start + size } else { limit }
-    found = plain_whole_end(capture, start, latest)
-    end = found else latest
+    (end, is_whole) = plain_end(capture, start, latest)
     output = read_anew(capture[start..end])
-    strips.push(Strip { start, end, is_whole: found is not none, pulse, output })
+    strips.push(Strip { start, end, is_whole, pulse, output })
   }
 
   strips
@@ -923,13 +950,15 @@ fn plain_misread(strip: [i16], expected: [Bool]) -> Int {
   List.filled_by(60, n => n).count(n => ((bits >> n) & 1 == 1) != expected[n])
 }
 
-fn plain_whole_end(capture: [i16], start: Int, limit: Int) -> Int? {
-  postamble = copy encode("")[325..]
+// Where a strip ends, if that's by `limit` at the latest, and whether it's whole.
+fn plain_end(capture: [i16], start: Int, limit: Int) -> (Int, Bool) {
+  empty = encode("")
   for end in start + 390..=limit by 65 {
-    if plain_misread(capture[start..end], postamble) <= 4 { return end }
+    if plain_misread(capture[start..end], empty[325..]) <= 4 { return (end, true) }
+    if plain_misread(capture[start..end], empty[260..325]) <= 4 { return (end, false) }
   }
 
-  none
+  (limit, false)
 }
 
 // Where the samples first have 16 flat blocks in a row given out, and aren't a clean strip's.
@@ -1023,12 +1052,12 @@ fn blank_capture(seed: Int) -> List<i16> {
 }
 
 test "a scan finds what a plain version does" (seed: Int) {
-  capture = if each(false, true) { blank_capture(seed) } else { any_capture(seed) }
+  capture = each(any_capture(seed), blank_capture(seed), any_ruined_pair(seed, 325).0)
   expect scan(capture) == plain_scan(capture)
 }
 
 test "splitting a capture never changes what's reported" (sizes: List<u8>, seed: Int) {
-  capture = if each(false, true) { blank_capture(seed) } else { any_capture(seed) }
+  capture = each(any_capture(seed), blank_capture(seed), any_ruined_pair(seed, 325).0)
   var at_once = Scanner.new(), expected = List<Event>()
   at_once.push(capture, edit expected)
 
