@@ -9,7 +9,8 @@
 
 ## Rules that must always hold
 1. A clean strip, whose samples are exactly what some pulse predicts, reads back as the bytes that were
-   written. A scanner alone may be fooled, by data that's written to imitate a preamble or a postamble.
+   written. A scanner alone may be fooled, by data that's written to imitate a preamble, its last 65 bits
+   or a postamble.
 2. The bits that the detector picks are the ones that best explain the samples it has seen.
 3. Path scores never overflow, however long the strip runs and whatever its samples are.
 4. A block whose parity passes is never patched.
@@ -62,6 +63,8 @@
   goes to the latest. The search resumes at the winner plus 65, even while a strip is being read.
 - A scanned strip ends whole after the first 65 samples past its preamble whose first 60 bits, as they
   best explain the strip so far, differ from the postamble's in at most 4 places.
+- It's cut short there instead if they're as near to the first 60 of the preamble's last 65 bits. That
+  starts no strip.
 - If it hasn't ended whole with the next strip's tenth sample, it's cut short there, or at the capture's
   end if there's no next strip.
 - It's cut short sooner, where a reader would give out its sixteenth flat block in a row, unless it ends

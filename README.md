@@ -104,6 +104,9 @@ patches are what a new reader gives for the samples from its start to its end.
   goes to the latest. The search resumes at the winner plus 65, even while a strip is being read.
 - **Whole.** After each 65 samples that follow the preamble, the strip ends whole if at most 4 of their
   first 60 bits differ from the postamble's. That's stricter than a reader, since every block is tried.
+- **Another preamble.** It's cut short there instead if they read as the preamble's last 65 bits, with at
+  most 4 of the first 60 misread. That's the end of a preamble that was too damaged for the search, and
+  its strip is still missed. A reader doesn't look for this.
 - **Cut short.** Otherwise it's cut short after the next strip's tenth sample, or at the capture's end.
   Until then, dropouts are read as blocks, under the rules for damage.
 - **Blank tape.** It's cut short sooner once it has given out 16 flat blocks in a row, unless it ends
@@ -178,10 +181,14 @@ from.
   samples off is accepted, and can misread 5% of the bits. If a sample is lost, all that follows is
   wrong, and most of it isn't doubtful. `finish` then fails, unless the number lost is a multiple of
   65.
-- Data that's written to imitate a preamble or a postamble can fool a scanner, even on a clean strip.
+- Data that's written to imitate a preamble, its last 65 bits or a postamble can fool a scanner, even on
+  a clean strip.
 - A scanner misses a strip with a ruined preamble. One with a ruined postamble, or a lost sample, runs
   on until it's cut short. Noise alone can ruin a postamble. It did for about 2% of strips at 12 dB and
   15% at 10 dB on the Gaussian channel below, and for 2% at 8 dB on the Lorentzian of density 2.5.
+- A scanner can still join two strips into one whole strip, if the first's postamble is ruined and the
+  second's preamble is ruined to its end. The gap between them has to be a multiple of 65 samples, as it
+  is when they're back to back. The second's bytes are then wrong, and may not be doubtful.
 - A scanner loses what follows a dropout of about a thousand samples or more, even if the strip's signal
   comes back. A reader that's given the samples from the strip's start can still read it. The same goes
   for data that's written as long runs for 16 blocks, unless the strip is clean.
@@ -270,6 +277,8 @@ picks the right start and end, that `is_whole` is right, and that `scan` gathers
   reader's is only tested.
 - A strip never stays open after 16 flat blocks in a row, unless it's still clean. That's proved if its
   preamble has any noise, and only tested if its first flaw comes later.
+- A strip never stays open after 65 samples that its detector takes for the end of a preamble. Which
+  samples it takes for that is only tested.
 - Fewer than 16 flat blocks in a row are never taken for blank tape.
 - A strip that's still clean is never taken for blank tape. That's proved if the first tap of its
   learned pulse isn't zero. That the scanner picks a start where it isn't is only tested.
@@ -292,8 +301,8 @@ picks the right start and end, that `is_whole` is right, and that `scan` gathers
 - A block passes if it has an even number of ones. The proofs take that test of parity as given.
 - The scale is about as large as fits. The proofs would also hold for one too coarse to be useful.
 - A scan's starts, ends, pulses, bytes, doubts and patches match those of a plain version, which tries a
-  new reader at every start. Its captures hold strips that are faint, damaged or recorded over, and strips
-  with long dropouts or flat data.
+  new reader at every start. Its captures hold strips that are faint, damaged or recorded over, strips
+  with long dropouts or flat data, and pairs with a dropout where they meet.
 - A scan finds a clean strip through any pulse of whole numbers, given five samples of run-out, even
   if its data is flat for 20 blocks.
 - A reader's and a scanner's memory is fixed, since their types hold nothing on the heap.

@@ -1128,3 +1128,11 @@ test "data that imitates a postamble or a preamble fools a scanner, but not a re
   expect scan(peaked_head.read(encode(starting))).map(strip => (strip.start, strip.end))
     == [(0, 335), (325, 715)]
 }
+
+test "so does data that imitates just the end of a preamble, even on a clean strip" {
+  payload = List.filled_by(64, at => u64(layout.preamble[260 + at]) << at).sum()
+  var bytes = copy digits.bytes[..8]
+  bytes.put_le64(layout.scramble(payload, 1))
+  expect decode(peaked_head.read(encode(bytes))).bytes == bytes
+  expect scan_both_ways(peaked_head.read(encode(bytes))) == [cut(0, 455, digits.bytes[..8])]
+}

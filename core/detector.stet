@@ -149,6 +149,11 @@ pub fn Detector.is_clearly_at_end(self) -> Bool {
   @frames > 0 and ending.clearly_reads_as_postamble(@trellis.latest_bits())
 }
 
+// Whether the latest frame is the last of another strip's preamble, by the same strict test.
+pub fn Detector.has_met_preamble(self) -> Bool {
+  @frames > 0 and ending.clearly_reads_as_preamble_end(@trellis.latest_bits())
+}
+
 // How many of the latest blocks to come out were flat, in a row.
 pub fn Detector.flat_run(self) -> Size {
   claim every count: Int { (result >= count) == @ends_flat(count) }

@@ -1,6 +1,7 @@
-// Decides whether a frame is the postamble. Nothing else says where a strip ends.
+// Decides whether a frame is the postamble, or the end of another strip's preamble. Nothing else in
+// its bits says where a strip ends.
 
-import ./layout { block_bits, memory, postamble }
+import ./layout { block_bits, memory, postamble, preamble, preamble_bits }
 import ./pulse { Sample, Taps }
 
 // A frame's last five bits haven't been seen in full, and its first five samples also depend on the
@@ -27,13 +28,26 @@ pub fn is_silent(samples: [Sample; block_bits]) -> Bool {
 
 // Whether the bits that the detector found are nearly the postamble's. This holds in spite of a
 // spike, or a gain or an offset that has drifted.
-pub fn reads_as_postamble(bits: u64) -> Bool { count_misread(bits) <= max_misread }
+pub fn reads_as_postamble(bits: u64) -> Bool {
+  count_misread(bits, postamble.payload) <= max_misread
+}
 
 // Whether they're near enough to end a strip that nothing else says is over.
-pub fn clearly_reads_as_postamble(bits: u64) -> Bool { count_misread(bits) <= max_misread_in_scan }
+pub fn clearly_reads_as_postamble(bits: u64) -> Bool {
+  count_misread(bits, postamble.payload) <= max_misread_in_scan
+}
 
-fn count_misread(bits: u64) -> Int {
-  ((bits ^ postamble.payload) % (u64(1) << compared)).count_ones()
+// Whether they're as near to the preamble's last frame, which means that another strip has begun.
+pub fn clearly_reads_as_preamble_end(bits: u64) -> Bool {
+  count_misread(bits, preamble_end) <= max_misread_in_scan
+}
+
+// The bits of that frame that are compared, with the earliest lowest.
+const preamble_end: u64 =
+  List.filled_by(compared, at => u64(preamble[preamble_bits - block_bits + at]) << at).sum()
+
+fn count_misread(bits: u64, expected: u64) -> Int {
+  ((bits ^ expected) % (u64(1) << compared)).count_ones()
 }
 
 // Whether the postamble explains most of the samples' variance, and about as well as the preamble

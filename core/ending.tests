@@ -12,6 +12,14 @@ test "a scanner lets four of them be misread, and no more" {
   expect clearly_reads_as_postamble(postamble.payload ^ wrong ^ unseen) == (count == 4)
 }
 
+test "the same goes for the first 60 of the preamble's last 65 bits" {
+  (count, start) = (each(4, 5), each(0, 55))
+  wrong = ((u64(1) << count) - 1) << start
+  unseen = each(u64(0), u64(0xf) << 60)
+  written = List.filled_by(64, at => u64(preamble[260 + at]) << at).sum()
+  expect clearly_reads_as_preamble_end(written ^ wrong ^ unseen) == (count == 4)
+}
+
 test "the postamble may leave three times the preamble's noise power, and no more" {
   // The first five samples hold a spike, since they mustn't count.
   var samples: [Sample; block_bits] = [512; block_bits]

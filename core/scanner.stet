@@ -80,13 +80,14 @@ spec fn State.is_sound(self) -> Bool {
 }
 
 // The open strip's detector has had the frames of its own samples so far, and nothing else. No
-// strip stays open once it has gone blank.
+// strip stays open once it has gone blank, or met another's preamble.
 spec fn State.is_reading_well(self) -> Bool {
   @search.has_followed(@recent.capture())
     and if @strip is some(strip) {
       strip.start < @position()
         and strip.detector.frames == max(@position() - strip.start - 325, 0) / 65
         and not strip.is_blank()
+        and not strip.detector.has_met_preamble()
         and recent.lie_at(strip.detector.samples(), @recent.capture(), strip.start + 325)
         and strip.cleanness.samples() == strip.detector.samples()
         and search.is_trained_at(strip.cleanness.training, @recent.capture(), strip.start)
@@ -180,10 +181,13 @@ fn State.read(edit self, edit events: List<Event>) {
     recent.lie_at(frame, @recent.capture(), @position() - 65)
   }
 
-  // Fewer than 16 flat blocks in a row never cut a strip short. Only the next strip can then.
+  // Fewer than 16 flat blocks in a row never cut a strip short. Only the next strip can then, by
+  // its start or by the end of its preamble.
   claim before State.end_strip(state, is_whole, _) {
     if state.strip is some(strip) and not is_whole {
-      strip.is_blank() or (state.search.best is some(next) and next.start + 10 == state.position())
+      strip.is_blank()
+        or strip.detector.has_met_preamble()
+        or (state.search.best is some(next) and next.start + 10 == state.position())
     }
   }
 
@@ -196,8 +200,12 @@ fn State.read(edit self, edit events: List<Event>) {
     strip.cleanness.add(frame)
     if not block.bytes.is_empty() { events.push(:block(block)) }
 
+    // A preamble that's too damaged for the search still ends this strip, or the next strip's
+    // postamble would pass for its own.
     is_whole = strip.detector.is_clearly_at_end()
-    if is_whole or strip.has_gone_blank() { @end_strip(is_whole, edit events) }
+    if is_whole or strip.detector.has_met_preamble() or strip.has_gone_blank() {
+      @end_strip(is_whole, edit events)
+    }
   }
 
   // By now the search has tried all of this start's rivals, and hasn't yet resumed.
