@@ -616,6 +616,14 @@ test "a strip is found in the middle of silence" {
   expect scan_both_ways(capture) == [whole(1000, 1715, digits)]
 }
 
+test "a spike near either end of the preamble doesn't move the start" {
+  (at, spike) = each((6, -32_768), (323, 32_767))
+  var capture = silence(1000) + strip_a() + silence(500)
+  capture[1000 + at] = i16(spike)
+  pulse = pulse_at(capture, 1000) else panic("a reader accepts it")
+  expect scan_both_ways(capture) == [Strip { ..whole(1000, 1715, digits), pulse }]
+}
+
 test "strips that are back to back each learn their own pulse" {
   third = Channel { taps: [-1000.0], offset: 5000.0 }.read(encode("Smeared!"))
   pulse = Pulse { taps: [-1000.0, 0.0, 0.0, 0.0, 0.0, 0.0], offset: 5000.0, noise: 0.0 }
