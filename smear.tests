@@ -624,6 +624,26 @@ test "a spike near either end of the preamble doesn't move the start" {
   expect scan_both_ways(capture) == [Strip { ..whole(1000, 1715, digits), pulse }]
 }
 
+test "nor does a spike at any other of its samples" {
+  var capture = silence(1000) + strip_a() + silence(500)
+  capture[1000 + each(0..325)] = each(i16(-32_768), 32_767)
+  expect scan_both_ways(capture).map(strip => (strip.start, strip.output.bytes))
+    == [(1000, copy digits.bytes)]
+}
+
+// These are the samples that some of the six starts learn from, and others don't.
+test "no start wins by leaving a spike out, if a reader gets the strip right" (seed: Int) {
+  channel = each(Channel.lorentzian(2.5, 25.0), Channel.gaussian(1.0, 25.0))
+  bytes = random_bytes(40, seed)
+  var capture = channel.read(List.filled(20, false) + encode(bytes) + [false; 5], seed)
+  var rng = random.new(seed)
+  at = 20 + (rng.between(-4, 9) + 325) % 325
+  capture[at] = each(i16(-32_768), 32_767)
+  if read_anew(capture[20..735]) == (Output { bytes }) {
+    expect scan(capture).map(strip => (strip.is_whole, strip.output.bytes)) == [(true, bytes)]
+  }
+}
+
 test "strips that are back to back each learn their own pulse" {
   third = Channel { taps: [-1000.0], offset: 5000.0 }.read(encode("Smeared!"))
   pulse = Pulse { taps: [-1000.0, 0.0, 0.0, 0.0, 0.0, 0.0], offset: 5000.0, noise: 0.0 }
@@ -929,12 +949,29 @@ fn plain_starts(capture: [i16]) -> List<(Int, Pulse)> {
     }
 
     rivals = List.filled_by(6, n => first + n).filter_map(at => (at, try pulse_at(capture, at)))
-    winner = rivals.min_by(((at, pulse)) => (pulse.noise, -at)) else panic("the first is there")
+    winner = rivals.min_by(((at, pulse)) => (plain_error(capture, first, at, pulse), -at))
+      else panic("the first is there")
     starts.push(winner)
     first = winner.0 + 65
   }
 
   starts
+}
+
+// The squared error that a start's pulse leaves on samples 10 to 324 of the first acceptable start,
+// times the square of 320. Taps and offsets are means of 320 whole numbers, so this is exact.
+fn plain_error(capture: [i16], first: Int, start: Int, pulse: Pulse) -> Int {
+  var error = 0
+  for n in first + 10..=first + 324 {
+    var miss = F64(capture[n]) - pulse.offset
+    for k, tap in pulse.taps {
+      miss -= if layout.preamble[n - start - k] { tap } else { -tap }
+    }
+
+    error += ((320.0 * miss).round().to_int() else panic("it's finite")).pow(2)
+  }
+
+  error
 }
 
 fn frame_at(capture: [i16], at: Int) -> Frame {
@@ -1023,6 +1060,10 @@ fn any_capture(seed: Int) -> List<i16> {
     if rng.chance(0.3) {
       at = rng.below(strip.size - 40)
       strip[at..at + 40].fill([i16(0), 32_767, -32_768][rng.below(3)])
+    }
+
+    if rng.chance(0.3) {
+      strip[[0, 318][rng.below(2)] + rng.below(12)] = [i16(32_767), -32_768][rng.below(2)]
     }
 
     if rng.chance(0.1) { _ = strip.remove(rng.below(strip.size)) }
