@@ -59,8 +59,10 @@
 - A reader only looks for the postamble in `finish`. If samples follow it, `push` reads it and them as
   more blocks. So it accepts two strips back to back as one, and the second one's bytes are wrong.
 - A start is acceptable to a scanner if a reader would accept the 325 samples from there on. Among the
-  first acceptable start and the five after it, the acceptable one with the least noise wins, and a tie
-  goes to the latest. The search resumes at the winner plus 65, even while a strip is being read.
+  first acceptable start and the five after it, the winner is the acceptable one whose own pulse and
+  offset leave the least squared error on the first one's samples 10 to 324. Nothing is rounded or
+  clipped, and a tie goes to the latest. The search resumes at the winner plus 65, even while a strip is
+  being read.
 - A scanned strip ends whole after the first 65 samples past its preamble whose first 60 bits, as they
   best explain the strip so far, differ from the postamble's in at most 4 places.
 - It's cut short there instead if they're as near to the first 60 of the preamble's last 65 bits. That

@@ -100,8 +100,10 @@ capture's samples from 0, and an end is one past the strip's last sample. A stri
 patches are what a new reader gives for the samples from its start to its end.
 
 - **Start.** A start is acceptable if a reader would accept the 325 samples from there on. Among the
-  first acceptable start and the five after it, the acceptable one with the least noise wins, and a tie
-  goes to the latest. The search resumes at the winner plus 65, even while a strip is being read.
+  first acceptable start and the five after it, the winner is the acceptable one whose own pulse and
+  offset leave the least squared error on the 315 samples that all six learn from: the first one's
+  samples 10 to 324. Nothing is rounded or clipped, and a tie goes to the latest. The search resumes at
+  the winner plus 65, even while a strip is being read.
 - **Whole.** After each 65 samples that follow the preamble, the strip ends whole if at most 4 of their
   first 60 bits differ from the postamble's. That's stricter than a reader, since every block is tried.
 - **Another preamble.** It's cut short there instead if they read as the preamble's last 65 bits, with at
@@ -303,6 +305,8 @@ picks the right start and end, that `is_whole` is right, and that `scan` gathers
 - A scan's starts, ends, pulses, bytes, doubts and patches match those of a plain version, which tries a
   new reader at every start. Its captures hold strips that are faint, damaged or recorded over, strips
   with long dropouts or flat data, and pairs with a dropout where they meet.
+- One full-scale spike at any sample of the preamble doesn't move the start of a clean strip, through a
+  head with six strong taps.
 - A scan finds a clean strip through any pulse of whole numbers, given five samples of run-out, even
   if its data is flat for 20 blocks.
 - A reader's and a scanner's memory is fixed, since their types hold nothing on the heap.

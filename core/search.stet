@@ -11,18 +11,20 @@ const rivals = memory
 // The search resumes this far after a winner.
 const pause = block_bits
 
-// A start that a reader would accept, and what it would learn there.
-pub data Candidate { start: Size, training: Training }
+// A start that a reader would accept, and what it would learn there. `error` is what that leaves on
+// the samples that all of its rivals learn from too, so that none can win by leaving a spike out.
+pub data Candidate { start: Size, training: Training, error: Int }
 
 pub type Search {
   // How many samples have been seen, and the training on the latest.
   pub readonly seen: Size = 0,
   training: Training = Training.of_silence(),
 
-  // The latest winner, or the best so far until `last_rival` has been tried.
+  // The latest winner, or the best so far until all the rivals of `first` have been tried.
   pub readonly best: Candidate? = none,
-  last_rival: Int = -1,
+  first: Size = 0,
 }
+  claim @first <= max(@seen - preamble_bits, 0)
 
 // Whether this is the training that a reader would have, after the 325 samples from `start` on.
 pub spec fn is_trained_at(training: Training, capture: [i16], start: Int) -> Bool {
@@ -55,11 +57,12 @@ pub fn Search.add(edit self, latest: Recent) {
   start = Size.of(@seen - preamble_bits) else return
   if not @training.found_preamble() { return }
 
-  if @best is some(best) and start < best.start + pause {
-    if start > @last_rival or @training.noise() > best.training.noise() { return }
-  } else {
-    @last_rival = start + rivals
-  }
+  is_rival = @best is some(best) and start < best.start + pause
+  if not is_rival { @first = start }
+  late = start - @first
+  if late > rivals { return }
 
-  @best = Candidate { start, training: @training }
+  error = @training.inner_error(latest.samples().last_items(training_size), rivals - late, late)
+  if is_rival and @best is some(best) and error > best.error { return }
+  @best = Candidate { start, training: @training, error }
 }

@@ -22,7 +22,7 @@ fn preamble_through(taps: [F64]) -> List<i16> {
 
 const peaked = [600.0, 1600.0, 1800.0, -1800.0, -1600.0, -600.0]
 
-test "the start with the least noise wins" {
+test "the start with the least error wins" {
   lead = each(0, 1, 2, 3, 400)
   expect winners(silence(lead) + preamble_through(peaked)) == [lead]
 }
@@ -45,7 +45,8 @@ fn echoed(lag: Size, echo: F64) -> List<i16> {
 }
 
 test "five starts compete with the first acceptable one, and no more" {
-  // Starts 99 to 105 are acceptable, and 105 has the least noise. Next come 103 and 104, which tie.
+  // Starts 99 to 105 are acceptable, and 105 has the least noise. Of the first six, 104 has the
+  // least error on the samples that they share.
   expect winners(echoed(6, -1001.0)) == [104]
 }
 
