@@ -1,12 +1,5 @@
 # Notes
 
-## Open questions about the spec
-- May a scanner cut a clean strip short, if its own data makes 16 flat blocks in a row? Data that's
-  written as long runs is flat, so the ticket on blank tape would cut it, but rule 1 says that it reads
-  back, and that ticket doesn't name the rule. So rule 1 is kept: flat blocks don't end a strip while
-  it's still clean. The price is that blank tape with no noise at all can continue a clean strip
-  exactly, and the strip then runs on. If the answer is yes, drop core/clean.stet and amend rule 1.
-
 ## Rules that must always hold
 1. A clean strip, whose samples are exactly what some pulse predicts, reads back as the bytes that were
    written. A scanner alone may be fooled, by data that's written to imitate a preamble, its last 65 bits
@@ -33,6 +26,7 @@
     however many strips it holds.
 16. A dropout that leaves fewer than 16 flat blocks in a row never ends a strip.
 17. However noisy or damaged the preamble was, a reader never takes silence for the postamble.
+18. Flat blocks never end a strip that's still clean.
 
 ## Other rules
 - A preamble is refused unless the pulse that fits it explains more than half of its samples' variance.
