@@ -165,8 +165,7 @@ from.
   left wrong bits that weren't doubtful in 3% of strips of 400 bytes. A long one can go unflagged too, if
   it still has the head's noise: one in five did at 10 dB, and most at 8 dB.
 - A strip that's flagged for its preamble may well be right. On the Lorentzian channel at 20 dB, over 99%
-  were, after a dropout of 100 samples. A spike that dwarfs the signal can flag a strip too, since it
-  raises the preamble's variance.
+  were, after a dropout of 100 samples.
 - The strip doesn't record its length, and only the postamble marks its end. So a strip whose postamble
   is destroyed counts as cut short, and a cut just after data that's written like it looks whole.
 - In very loud noise, `finish` refuses some whole strips. On the Gaussian channel below, it refused one in
@@ -259,8 +258,8 @@ bytes, doubts and patches reach you unchanged.
   order. Choosing those bits is only tested.
 - Finding a block damaged changes none of its bytes, nor its patch.
 
-**A reader.** Which preambles it accepts is only tested, and so is the rest of what `finish` says,
-including that it accepts a whole strip.
+**A reader.** Which preambles it accepts is only tested. So is all that `finish` says beyond the first
+rule here, including that it accepts a whole strip and reports a cut between two blocks.
 - `finish` fails partway through a block, and whenever the last 60 samples that the detector was given are
   all the same. That holds at any level, however noisy or damaged the preamble was.
 - Every block comes out after exactly the delay.
