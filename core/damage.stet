@@ -178,7 +178,11 @@ inline fn least_spread(samples: [i16], size: Int) -> Int {
   for start in 0..samples.size - size {
     invariant total == total_of(samples[start..start + size])
     invariant squares == squares_of(samples[start..start + size])
+
+    // No stretch so far has less.
     invariant every done in 0..start + 1 { least <= spread(samples, done, size) }
+
+    // And one of them has just that much.
     invariant any done in 0..start + 1 { least == spread(samples, done, size) }
 
     proof sums_slide(samples, start, size)

@@ -18,7 +18,7 @@ const max_misread_in_scan = 4
 const max_noise_ratio = 3.0
 
 // That limit is loose after a bad preamble, so the error must also be less than this part of the
-// samples' own variance. Blank tape, or other bits, leave all of it or more.
+// samples' own variance. Blank tape, or other bits, usually leave all of it or more.
 const variance_divisor = 2
 
 // Whether the samples never change. Then they're no postamble, whichever bits explain them best.

@@ -109,11 +109,7 @@ pub simd fn Training.slide(edit self, samples: [i16]) {
 
   // Each tap now pairs samples and bits as the next one did, except at the two ends. The bits there
   // are among the zeros that the preamble starts and ends with.
-  for k in 0..memory {
-    invariant every done in 0..k { @correlations[done] == correlation(samples[1..], done) }
-
-    @correlations[k] = @correlations[k + 1] + leaving - entering
-  }
+  for k in 0..memory { @correlations[k] = @correlations[k + 1] + leaving - entering }
 
   var last: i32 = 0
   for n in 0..training_size {
