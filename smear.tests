@@ -1,9 +1,13 @@
-import codec
 import random
 import ./core/plain
 import ./core/pulse { Training }
 import ./core/trellis { Trellis }
 import ./simulation { Channel }
+import ./tests/helpers/checks { has_fixed_size }
+import ./tests/helpers/strips {
+  SmallTap, alternating, digits, hiss, peaked_head, plain_head, random_bytes, replaced, silence,
+  strip_a, strip_b, strip_c, written_as,
+}
 
 test "a strip has a preamble, a block for every eight bytes and a postamble" (bytes: List<u8>) {
   bits = encode(bytes)
@@ -20,13 +24,6 @@ test "a writer gives the same strip in pieces" (pieces: List<List<u8>>) {
 }
 
 expect encode("nine byte") == encode("nine byte\0\0\0\0\0\0\0")
-
-fn random_bytes(count: Size, seed: Int) -> List<u8> {
-  var rng = random.new(seed)
-  rng.bytes(count)
-}
-
-type SmallTap = Int where -4000 <= it <= 4000
 
 test "a clean strip reads back, whatever the pulse" (
   bytes: List<u8>,
@@ -46,13 +43,6 @@ test "long runs of one byte read back through heads that can't tell such runs ap
   channel =
     each(Channel.lorentzian(2.5, 16.0), Channel { taps: [900.0, 1800.0, 900.0], noise: 300.0 })
   expect decode(channel.read(encode(bytes))).bytes == bytes
-}
-
-// Returns bytes that are written as the same payload in each block, in spite of the scrambler.
-fn written_as(payload: u64, blocks: Size) -> List<u8> {
-  List
-    .filled_by(blocks, number => layout.scramble(payload, number))
-    .flat_map(word => word.le_bytes())
 }
 
 // These heads can barely tell such a strip from one with the opposite bits, or with its bits
@@ -203,12 +193,6 @@ test "a whole strip is accepted in spite of a spike or drift in its postamble" {
   samples[end - 30] += i16(spike)
   expect decode(samples).bytes == bytes
 }
-
-const peaked_head = Channel { taps: [600.0, 1600.0, 1800.0, -1800.0, -1600.0, -600.0] }
-const plain_head = Channel { taps: [1000.0] }
-
-// These make five blocks, and a strip of 715 samples.
-const digits = "0123456789012345678901234567890123456789"
 
 // Gives a clean strip's preamble about this much noise.
 fn roughened(take samples: List<i16>, amount: i16) -> List<i16> {
@@ -416,7 +400,7 @@ fn moved_outward(take samples: List<i16>, first: Int, last: Int, amount: i16) ->
 }
 
 test "a spike makes all of its block doubtful, and leaves its bytes and patch as they were" {
-  var samples = peaked_head.read(encode(digits))
+  var samples = strip_a()
   expect decode(samples) == Output { bytes: copy digits.bytes }
 
   samples[485] = 32_767
@@ -463,19 +447,13 @@ test "a block may have all the error that the limit allows, and no more" {
 }
 
 test "a dropout makes all of its blocks doubtful, and leaves their bytes and patch as they were" {
-  var samples = peaked_head.read(encode(digits))
+  var samples = strip_a()
   samples[470..570].fill(0)
   expect decode(samples) == Output {
     bytes: replaced(16, "36f7f67fe7a23bf9137eb38d5747"),
     doubtful: whole_blocks(2, 3),
     patches: [Patch { block: 2, start: 14, pattern: 0b1 }],
   }
-}
-
-// The digits, with other bytes from `start` on.
-fn replaced(start: Int, hex: Str) -> List<u8> {
-  others = codec.from_hex(hex) else panic("it's hexadecimal")
-  digits.bytes[..start] + others + digits.bytes[start + others.size..]
 }
 
 // The first bytes are written with a run of 31 ones, and the second with a run of 30.
@@ -527,9 +505,6 @@ test "that takes 64 samples with less than an eighth of the preamble's variance"
     == Output { bytes: copy digits.bytes, doubtful }
 }
 
-// Only a type that owns no memory and borrows none can be passed here.
-fn has_fixed_size<T: Plain>(_value: T) -> Bool { true }
-
 expect has_fixed_size(Reader.new())
 
 // Strips that are already written have to read tomorrow, so never change these bits to suit the
@@ -562,10 +537,6 @@ test "a strip from the archive still reads" {
   channel = each(Channel.lorentzian(2.5, 30.0), Channel.gaussian(1.0, 30.0))
   expect decode(channel.read(archived_bits())) == Output { bytes: copy archived_bytes.bytes }
 }
-
-fn silence(size: Size) -> List<i16> { List.filled(size, i16(0)) }
-fn strip_a() -> List<i16> { peaked_head.read(encode(digits)) }
-fn strip_b() -> List<i16> { peaked_head.read(encode("Smeared!")) }
 
 const peaked_pulse = Pulse {
   taps: [600.0, 1600.0, 1800.0, -1800.0, -1600.0, -600.0],
@@ -721,14 +692,6 @@ test "a strip is cut short at the capture's end" {
   expect scan_both_ways(strip_a()[..325]) == [cut(0, 325, "")]
   expect scan_both_ways(strip_a()[..714]) == [cut(0, 714, digits.bytes[..32])]
 }
-
-fn strip_c() -> List<i16> { peaked_head.read(encode(digits.repeat(8))) }
-
-fn alternating(size: Size, level: i16) -> List<i16> {
-  List.filled_by(size, n => if n % 2 == 0 { level } else { -level })
-}
-
-fn hiss(size: Size) -> List<i16> { alternating(size, 100) }
 
 // Replaces the samples from `first` to `last` with hiss.
 fn with_dropout(take samples: List<i16>, first: Int, last: Int) -> List<i16> {

@@ -1,11 +1,9 @@
 import smear
 import ../simulation { Channel }
+import /tests/helpers/strips { peaked_head }
 
-// The second head's taps and offset aren't whole numbers, though its samples are.
-const heads: List<Channel> = [
-  Channel { taps: [600.0, 1600.0, 1800.0, -1800.0, -1600.0, -600.0] },
-  Channel { taps: [-0.5, 1.0], offset: 7.5 },
-]
+// Its taps and offset aren't whole numbers, though its samples are.
+const fractional_head = Channel { taps: [-0.5, 1.0], offset: 7.5 }
 
 // A preamble and three blocks.
 fn unfinished_bits() -> List<Bool> { copy smear.encode("Twenty-four bytes of it.")[..520] }
@@ -31,11 +29,11 @@ fn clean_frames(samples: [i16]) -> Int {
 }
 
 test "a strip with no noise stays clean" {
-  expect clean_frames(heads[each(0, 1)].read(unfinished_bits())) == 3
+  expect clean_frames(each(peaked_head, fractional_head).read(unfinished_bits())) == 3
 }
 
 test "a sample that's off by one ends that for good, wherever it is" {
-  var samples = heads[0].read(unfinished_bits())
+  var samples = peaked_head.read(unfinished_bits())
   at = each(5..520)
   samples[at] += each(i16(-1), 1)
   expect clean_frames(samples) == max(at - 325, 0) / 65
@@ -45,5 +43,5 @@ test "so does a block with bad parity, though the pulse explains its samples" {
   var bits = unfinished_bits()
   at = each(325..520)
   bits[at] = not bits[at]
-  expect clean_frames(heads[each(0, 1)].read(bits)) == (at - 325) / 65
+  expect clean_frames(each(peaked_head, fractional_head).read(bits)) == (at - 325) / 65
 }

@@ -1,3 +1,5 @@
+import /tests/helpers/strips { alternating }
+
 // Which frames are flat, of all but the last.
 fn flat_frames(samples: [i16], variance: Int) -> List<Bool> {
   var flatness = Flatness.new(variance * training_size * training_size), flags = List<Bool>()
@@ -49,7 +51,7 @@ test "64 stuck samples are a dropout wherever the pulse is learned from them, an
   (size, start) = (each(63, 64), each(0..=325 - 64))
 
   // The sample on each side of them is so loud that no dropout can include it.
-  var samples = List.filled_by(325, n => i16(if n % 2 == 0 { 1000 } else { -1000 }))
+  var samples = alternating(325, 1000)
   samples[start..start + size].fill(each(i16(0), 500))
   if start > 0 { samples[start - 1] = 5000 }
   if start + size < 325 { samples[start + size] = -5000 }

@@ -1,4 +1,5 @@
 import ../simulation { Channel }
+import /tests/helpers/strips { SmallTap, silence }
 
 fn frame_of(samples: [i16]) -> Frame {
   var frame: Frame = [0; block_bits]
@@ -11,8 +12,6 @@ fn train(samples: [i16]) -> Training {
   for chunk in samples.chunks(block_bits) { training.add(frame_of(chunk)) }
   training
 }
-
-type SmallTap = Int where -4000 <= it <= 4000
 
 test "a clean preamble gives the exact pulse" (whole: [SmallTap; tap_count], offset: SmallTap) {
   var taps = [0.0; tap_count]
@@ -80,7 +79,7 @@ fn Training.sums(self) -> (Size, Sum, Int, [Sum; tap_count]) {
 
 // Slides in from silence, and compares each start with training on its samples.
 fn slides_exactly(capture: [i16]) -> Bool {
-  samples = List.filled(preamble_bits, i16(0)) + capture
+  samples = silence(preamble_bits) + capture
   var training = Training.of_silence()
   for start in 1..=capture.size {
     training.slide(samples[start + memory - 1..start + preamble_bits])

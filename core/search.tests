@@ -1,4 +1,5 @@
 import ../simulation { Channel }
+import /tests/helpers/strips { peaked_head, silence }
 
 // The starts that win. Any rival comes within five starts, and no other winner does.
 fn winners(capture: [i16]) -> List<Int> {
@@ -14,17 +15,13 @@ fn winners(capture: [i16]) -> List<Int> {
   starts
 }
 
-fn silence(size: Size) -> List<i16> { List.filled(size, i16(0)) }
-
 fn preamble_through(taps: [F64]) -> List<i16> {
   Channel { taps }.read(layout.preamble + [false; 80])
 }
 
-const peaked = [600.0, 1600.0, 1800.0, -1800.0, -1600.0, -600.0]
-
 test "the start with the least error wins" {
   lead = each(0, 1, 2, 3, 400)
-  expect winners(silence(lead) + preamble_through(peaked)) == [lead]
+  expect winners(silence(lead) + preamble_through(peaked_head.taps)) == [lead]
 }
 
 test "a tie goes to the latest start" {
