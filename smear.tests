@@ -1,9 +1,9 @@
 import random
 import ./core/plain
-import ./core/pulse { Training }
 import ./core/trellis { Trellis }
 import ./simulation { Channel }
 import ./tests/helpers/checks { has_fixed_size }
+import ./tests/helpers/frames { frame_of, frames_of, training_of }
 import ./tests/helpers/strips {
   SmallTap, alternating, digits, hiss, peaked_head, plain_head, random_bytes, replaced, silence,
   strip_a, strip_b, strip_c, written_as,
@@ -166,7 +166,7 @@ test "a whole strip is accepted in very loud noise, unless its postamble explain
 // than half of their variance.
 fn plain_explains_half(samples: [i16]) -> Bool {
   scale = training_of(samples).scale()
-  last = scale.apply(frame_at(samples, samples.size - 65))[5..]
+  last = scale.apply(frame_of(samples.last_items(65)))[5..]
   error = plain.squared_error(scale.taps, last, encode("")[325..])
   F64(error) / 60.0 < plain.variance(last.map(sample => i16(sample))) / 2.0
 }
@@ -937,23 +937,11 @@ fn plain_error(capture: [i16], first: Int, start: Int, pulse: Pulse) -> Int {
   error
 }
 
-fn frame_at(capture: [i16], at: Int) -> Frame {
-  var frame: Frame = [0; 65]
-  frame.copy_from(capture[at..at + 65])
-  frame
-}
-
-fn training_of(strip: [i16]) -> Training {
-  var training = Training.new()
-  for at in 0..325 by 65 { training.add(frame_at(strip, at)) }
-  training
-}
-
 // How many of the first 60 bits of a strip's last frame are read as other than these.
 fn plain_misread(strip: [i16], expected: [Bool]) -> Int {
   scale = training_of(strip).scale()
   var paths = Trellis.new(scale.taps)
-  for at in 325..strip.size by 65 { paths.advance(scale.apply(frame_at(strip, at))) }
+  for frame in frames_of(strip[325..]) { paths.advance(scale.apply(frame)) }
   bits = paths.latest_bits()
   List.filled_by(60, n => n).count(n => ((bits >> n) & 1 == 1) != expected[n])
 }

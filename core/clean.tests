@@ -1,5 +1,6 @@
 import smear
 import ../simulation { Channel }
+import /tests/helpers/frames { frames_of, training_of }
 import /tests/helpers/strips { peaked_head }
 
 // Its taps and offset aren't whole numbers, though its samples are.
@@ -10,17 +11,8 @@ fn unfinished_bits() -> List<Bool> { copy smear.encode("Twenty-four bytes of it.
 
 // How many frames after the preamble leave the strip clean.
 fn clean_frames(samples: [i16]) -> Int {
-  frames = samples.chunks(65).map(chunk => {
-    var frame: Frame = [0; 65]
-    frame.copy_from(chunk)
-    frame
-  })
-
-  var training = Training.new()
-  for frame in frames[..5] { training.add(frame) }
-
-  var cleanness = Cleanness.new(training), count = 0
-  for frame in frames[5..] {
+  var cleanness = Cleanness.new(training_of(samples)), count = 0
+  for frame in frames_of(samples[325..]) {
     cleanness.add(frame)
     count += Int(cleanness.is_clean)
   }

@@ -1,14 +1,10 @@
+import /tests/helpers/frames { frames_of, training_of }
 import /tests/helpers/strips { alternating }
 
 // Which frames are flat, of all but the last.
 fn flat_frames(samples: [i16], variance: Int) -> List<Bool> {
   var flatness = Flatness.new(variance * training_size * training_size), flags = List<Bool>()
-  for chunk in samples.chunks(block_bits) {
-    var frame: Frame = [0; block_bits]
-    frame.copy_from(chunk)
-    flags.push(flatness.add(frame))
-  }
-
+  for frame in frames_of(samples) { flags.push(flatness.add(frame)) }
   copy flags[1..]
 }
 
@@ -36,17 +32,6 @@ test "a stretch is flat below an eighth of the preamble's variance, and not at i
   expect flat_frames(samples, 80_001) == [false, true, false]
 }
 
-fn is_dropout_found(preamble: [i16]) -> Bool {
-  var training = Training.new()
-  for chunk in preamble.chunks(block_bits) {
-    var frame: Frame = [0; block_bits]
-    frame.copy_from(chunk)
-    training.add(frame)
-  }
-
-  finds_dropout(training, preamble[5..])
-}
-
 test "64 stuck samples are a dropout wherever the pulse is learned from them, and 63 never are" {
   (size, start) = (each(63, 64), each(0..=325 - 64))
 
@@ -55,7 +40,7 @@ test "64 stuck samples are a dropout wherever the pulse is learned from them, an
   samples[start..start + size].fill(each(i16(0), 500))
   if start > 0 { samples[start - 1] = 5000 }
   if start + size < 325 { samples[start + size] = -5000 }
-  expect is_dropout_found(samples) == (size == 64 and start >= 5)
+  expect finds_dropout(training_of(samples), samples[5..]) == (size == 64 and start >= 5)
 }
 
 test "a dropout has less than an eighth of the preamble's variance, and not just that much" {
@@ -65,5 +50,5 @@ test "a dropout has less than an eighth of the preamble's variance, and not just
 
   beyond = each(i16(0), 1)
   samples[324] += beyond
-  expect is_dropout_found(samples) == (beyond == 1)
+  expect finds_dropout(training_of(samples), samples[5..]) == (beyond == 1)
 }

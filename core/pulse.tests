@@ -1,29 +1,18 @@
 import ../simulation { Channel }
+import /tests/helpers/frames { frame_of, training_of }
 import /tests/helpers/strips { SmallTap, silence }
-
-fn frame_of(samples: [i16]) -> Frame {
-  var frame: Frame = [0; block_bits]
-  frame.copy_from(samples)
-  frame
-}
-
-fn train(samples: [i16]) -> Training {
-  var training = Training {}
-  for chunk in samples.chunks(block_bits) { training.add(frame_of(chunk)) }
-  training
-}
 
 test "a clean preamble gives the exact pulse" (whole: [SmallTap; tap_count], offset: SmallTap) {
   var taps = [0.0; tap_count]
   for k, tap in whole { taps[k] = F64(tap) }
-  training = train(Channel { taps: copy taps[..], offset: F64(offset) }.read(layout.preamble))
+  training = training_of(Channel { taps: copy taps[..], offset: F64(offset) }.read(layout.preamble))
   expect training.pulse() == Pulse { taps, offset: F64(offset), noise: 0.0 }
   expect training.found_preamble() == whole.any(tap => tap != 0)
 }
 
 test "a noisy preamble gives nearly the pulse, and measures the noise" {
   channel = Channel.lorentzian(2.5, 10.0)
-  pulse = train(channel.read(layout.preamble, each(0..10))).pulse()
+  pulse = training_of(channel.read(layout.preamble, each(0..10))).pulse()
   for k, tap in channel.taps { expect (pulse.taps[k] - tap).abs() < channel.noise / 4.0 }
   expect 0.85 < pulse.noise / channel.noise < 1.15
 }
@@ -36,7 +25,7 @@ test "no preamble is found in a blank strip, in noise, or at the wrong place" {
     Channel.lorentzian(2.5, 30.0).read(late),
   )
 
-  expect not train(samples).found_preamble()
+  expect not training_of(samples).found_preamble()
 }
 
 // A preamble's samples, with noise that no pulse or offset can explain any part of: the product of
@@ -64,13 +53,13 @@ test "a preamble is found only if the pulse explains more than half of the varia
   )
 
   (noise, offset) = (each(8999, 9000, 9001), each(0.0, -6000.0))
-  training = train(with_exact_noise(taps, noise, offset))
+  training = training_of(with_exact_noise(taps, noise, offset))
   expect training.pulse() == Pulse { taps, offset, noise: F64(noise) }
   expect training.found_preamble() == (noise < 9000)
 }
 
 test "the least that a pulse can explain beyond half of the variance is enough" {
-  expect train(with_exact_noise([9000.0, 1.0], 9000, 0.0)).found_preamble()
+  expect training_of(with_exact_noise([9000.0, 1.0], 9000, 0.0)).found_preamble()
 }
 
 fn Training.sums(self) -> (Size, Sum, Int, [Sum; tap_count]) {
@@ -83,7 +72,7 @@ fn slides_exactly(capture: [i16]) -> Bool {
   var training = Training.of_silence()
   for start in 1..=capture.size {
     training.slide(samples[start + memory - 1..start + preamble_bits])
-    if training.sums() != train(samples[start..start + preamble_bits]).sums() { return false }
+    if training.sums() != training_of(samples[start..start + preamble_bits]).sums() { return false }
   }
 
   true
@@ -102,7 +91,7 @@ test "sliding is exact for the loudest samples" {
 test "the inner error is the sum over the samples that are left, whatever they are" (seed: Int) {
   channel = each(Channel.lorentzian(2.5, 10.0), Channel { taps: [], noise: 1e6 })
   samples = channel.read(layout.preamble, seed)
-  (training, tail) = (train(samples), each(0..=5))
+  (training, tail) = (training_of(samples), each(0..=5))
   var error = 0
   for at in 10 - tail..325 - tail { error += training.squared_miss(samples[at], at) }
   expect training.inner_error(samples[5..], 5 - tail, tail) == error
@@ -121,7 +110,7 @@ test "scaled samples match the scaled taps, at any gain and offset" {
   gain = each(1.0, -3.0, 100.0, 2500.0)
   taps = [1.0, 3.0, 2.0, -2.0, -3.0, -1.0].map(tap => tap * gain)
   samples = Channel { taps, offset: each(0.0, -2000.0) }.read(layout.preamble)
-  scale = train(samples).scale()
+  scale = training_of(samples).scale()
   expect max_level / 2 - tap_count <= scale.taps.sum(tap => Int(tap).abs()) <= max_level
 
   for at, sample in scale.apply(frame_of(samples[..block_bits])) {
@@ -134,7 +123,7 @@ test "a clean sample is scaled to within one of its level, whatever the pulse" (
   offset: SmallTap,
 ) {
   samples = Channel { taps: taps.map(tap => F64(tap)), offset: F64(offset) }.read(layout.preamble)
-  scale = train(samples).scale()
+  scale = training_of(samples).scale()
   for at, sample in samples {
     expect (scale.apply([sample; block_bits])[0] - level_in_preamble(scale.taps, at)).abs() <= 1
   }
@@ -142,7 +131,8 @@ test "a clean sample is scaled to within one of its level, whatever the pulse" (
 
 test "samples are rounded to the nearest, and a tie goes up" {
   // Each step of a scaled sample is 6.4 of the head's.
-  scale = train(Channel { taps: [1000.0, 638.0], offset: 100.0 }.read(layout.preamble)).scale()
+  scale =
+    training_of(Channel { taps: [1000.0, 638.0], offset: 100.0 }.read(layout.preamble)).scale()
   expect scale.taps == [156, 100, 0, 0, 0, 0] and scale.ratio() == 1.0 / 6.4
   for (sample, scaled) in [
     (3, 0),
@@ -161,18 +151,19 @@ test "samples are rounded to the nearest, and a tie goes up" {
 test "a scale is passed over only if rounding would move a level by one and a half" {
   // At the largest scale that fits, 264 comes to 41.25, 315 to 49.22 and 328 to 51.25.
   (last, expected) = each((315.0, [41, 41, 41, 41, 41, 49]), (328.0, [40, 40, 40, 40, 40, 50]))
-  scale = train(Channel { taps: List.filled(5, 264.0) + [last] }.read(layout.preamble)).scale()
+  scale =
+    training_of(Channel { taps: List.filled(5, 264.0) + [last] }.read(layout.preamble)).scale()
   expect scale.taps.map(tap => Int(tap)) == expected
 }
 
 test "a spike is clipped" {
-  scale = train(Channel { taps: [1.0] }.read(layout.preamble)).scale()
+  scale = training_of(Channel { taps: [1.0] }.read(layout.preamble)).scale()
   expect scale.apply([32_767; block_bits]) == [max_sample; block_bits]
   expect scale.apply([-32_768; block_bits]) == [-max_sample; block_bits]
 }
 
 test "the loudest preamble fits the detector's range" {
   taps = List.filled(each(1..=tap_count), each(1e6, -1e6))
-  scale = train(Channel { taps }.read(layout.preamble)).scale()
+  scale = training_of(Channel { taps }.read(layout.preamble)).scale()
   expect scale.taps.sum(tap => Int(tap).abs()) > max_level / 2 - tap_count
 }
