@@ -5,8 +5,8 @@ import ./simulation { Channel }
 import ./tests/helpers/checks { has_fixed_size }
 import ./tests/helpers/frames { frame_of, frames_of, training_of }
 import ./tests/helpers/strips {
-  SmallTap, alternating, digits, hiss, peaked_head, plain_head, random_bytes, replaced, silence,
-  strip_a, strip_b, strip_c, written_as,
+  SmallTap, alternating, blank_tape, digits, hiss, overwritten, peaked_head, plain_head,
+  random_bytes, replaced, silence, strip_a, strip_b, strip_c, written_as,
 }
 
 test "a strip has a preamble, a block for every eight bytes and a postamble" (bytes: List<u8>) {
@@ -141,7 +141,7 @@ test "a reader can finish at a strip's last sample, and at no other" (
   noise = each(0.0, signal / 8.0)
   channel = Channel { taps: taps.map(tap => F64(tap)), offset: F64(offset), noise }
   strip = channel.read(encode(bytes), seed)
-  beyond = Channel { ..channel, taps: [], noise: each(noise, signal) }.read([false; 200], seed)
+  beyond = blank_tape(Channel { ..channel, noise: each(noise, signal) }, 200, seed)
 
   var reader = Reader.new(), output = Output {}
   for at, sample in strip + beyond {
@@ -217,12 +217,6 @@ fn decode_both_ways(samples: [i16]) -> Output {
   output
 }
 
-// Sets the samples from `first` to `last` to zero.
-fn silenced(take samples: List<i16>, first: Int, last: Int) -> List<i16> {
-  samples[first..last + 1].fill(0)
-  samples
-}
-
 test "a cut is reported after a spike in the preamble" {
   var samples = Channel { taps: [2000.0] }.read(encode(digits))
   samples[100] = 30_000
@@ -231,7 +225,7 @@ test "a cut is reported after a spike in the preamble" {
 }
 
 test "blank tape isn't the postamble after a dropout in the preamble" {
-  samples = silenced(strip_a(), 100, 199)
+  samples = overwritten(strip_a(), 100, silence(100))
   expect decode_both_ways(samples).bytes == digits.bytes
 
   (size, blank) = each((520, 650), (715, 130))
@@ -272,15 +266,13 @@ fn with_damaged_preamble(take samples: List<i16>, seed: Int) -> List<i16> {
   offset = [0.0, 0.0, 4000.0 * rng.normal(), 30_000.0 * rng.normal()][rng.below(4)]
   noise = [0.0, 400.0, 1200.0, 6000.0][rng.below(4)]
   at = rng.between(0, 325 - size)
-  damage = Channel { taps: [], offset, noise }.read(List.filled(size, false), seed)
-  samples[at..at + size].copy_from(damage)
-  samples
+  overwritten(samples, at, blank_tape(Channel { taps: [], offset, noise }, size, seed))
 }
 
 test "no damage to the preamble lets a reader finish anywhere but at the strip's end" (seed: Int) {
   channel = each(Channel.lorentzian(2.5, 20.0), Channel.gaussian(1.0, 20.0), peaked_head)
   strip = with_damaged_preamble(channel.read(encode(digits), seed), seed)
-  beyond = Channel { ..channel, taps: [] }.read([false; 195], seed)
+  beyond = blank_tape(channel, 195, seed)
 
   var reader = Reader.new(), output = Output {}
   for at, sample in strip + beyond {
@@ -447,9 +439,7 @@ test "a block may have all the error that the limit allows, and no more" {
 }
 
 test "a dropout makes all of its blocks doubtful, and leaves their bytes and patch as they were" {
-  var samples = strip_a()
-  samples[470..570].fill(0)
-  expect decode(samples) == Output {
+  expect decode(overwritten(strip_a(), 470, silence(100))) == Output {
     bytes: replaced(16, "36f7f67fe7a23bf9137eb38d5747"),
     doubtful: whole_blocks(2, 3),
     patches: [Patch { block: 2, start: 14, pattern: 0b1 }],
@@ -483,7 +473,7 @@ test "a strip with dropouts has no wrong bit that isn't doubtful" {
   channel = each(Channel.lorentzian(2.5, 20.0), Channel.gaussian(1.0, 20.0))
   var samples = channel.read(encode(bytes))
   for start in 1000..samples.size - 200 by 2000 {
-    samples[start..start + 100].copy_from(Channel { ..channel, taps: [] }.read([false; 100], start))
+    samples = overwritten(samples, start, blank_tape(channel, 100, start))
   }
 
   output = decode(samples)
@@ -495,13 +485,13 @@ test "a strip with dropouts has no wrong bit that isn't doubtful" {
 }
 
 test "a dropout in the preamble makes every position doubtful" {
-  expect decode_both_ways(silenced(strip_a(), 100, 199))
+  expect decode_both_ways(overwritten(strip_a(), 100, silence(100)))
     == Output { bytes: copy digits.bytes, doubtful: whole_blocks(0, 4) }
 }
 
 test "that takes 64 samples with less than an eighth of the preamble's variance" {
-  (last, doubtful) = each((156, List<Int>()), (157, whole_blocks(0, 4)))
-  expect decode_both_ways(silenced(plain_head.read(encode(digits)), 100, last))
+  (size, doubtful) = each((57, List<Int>()), (58, whole_blocks(0, 4)))
+  expect decode_both_ways(overwritten(plain_head.read(encode(digits)), 100, silence(size)))
     == Output { bytes: copy digits.bytes, doubtful }
 }
 
@@ -664,8 +654,7 @@ test "a scanned strip runs on into blank tape with five bits of its postamble mi
 }
 
 test "a later strip's doubts and patches count from its own first block" {
-  var damaged = strip_a()
-  damaged[470..570].fill(0)
+  damaged = overwritten(strip_a(), 470, silence(100))
   output = Output {
     bytes: replaced(16, "36f7f67fe7a23bf9137eb38d5747"),
     doubtful: whole_blocks(2, 3),
@@ -691,12 +680,6 @@ test "a capture with no whole preamble has no strip" {
 test "a strip is cut short at the capture's end" {
   expect scan_both_ways(strip_a()[..325]) == [cut(0, 325, "")]
   expect scan_both_ways(strip_a()[..714]) == [cut(0, 714, digits.bytes[..32])]
-}
-
-// Replaces the samples from `first` to `last` with hiss.
-fn with_dropout(take samples: List<i16>, first: Int, last: Int) -> List<i16> {
-  samples[first..last + 1].copy_from(hiss(last + 1 - first))
-  samples
 }
 
 // What the tests of blank tape know of a strip. A damaged block's bytes are whatever a reader
@@ -738,25 +721,24 @@ test "the search goes on after a strip is cut short by silence" {
 }
 
 test "a strip outlasts 15 flat blocks, and only a reader gets what follows 16" {
-  expect outlines(with_dropout(strip_c(), 485, 1399)) == [whole_c(whole_blocks(2, 16))]
+  expect outlines(overwritten(strip_c(), 485, hiss(915))) == [whole_c(whole_blocks(2, 16))]
 
-  capture = with_dropout(strip_c(), 485, 1464)
+  capture = overwritten(strip_c(), 485, hiss(980))
   expect outlines(capture) == [gone_blank(1560, 144)]
   bytes = decode(capture).bytes
   expect bytes.size == 320 and bytes[144..] == digits.repeat(8).bytes[144..]
 }
 
 test "a sound block sets the count of flat ones back to zero" {
-  capture = with_dropout(with_dropout(strip_c(), 485, 1399), 1525, 2439)
+  capture = overwritten(overwritten(strip_c(), 485, hiss(915)), 1525, hiss(915))
   expect outlines(capture) == [whole_c(whole_blocks(2, 16) + whole_blocks(18, 32))]
 }
 
 test "a block that only fits badly doesn't count as flat, and sets the count back too" {
-  var capture = strip_c()
-  capture[485..2440].copy_from(alternating(1955, 20_000))
+  var capture = overwritten(strip_c(), 485, alternating(1955, 20_000))
   expect outlines(capture) == [whole_c(whole_blocks(2, 32))]
 
-  capture = with_dropout(with_dropout(capture, 485, 1399), 1525, 2439)
+  capture = overwritten(overwritten(capture, 485, hiss(915)), 1525, hiss(915))
   expect outlines(capture) == [whole_c(whole_blocks(2, 32))]
 }
 
@@ -768,8 +750,7 @@ test "wherever a dropout is in the preamble, a reader and a scanner doubt every 
   channel = each(Channel.lorentzian(2.5, 20.0), Channel.gaussian(1.0, 20.0))
   size = rng.between(70, 110)
   at = rng.between(5, 325 - size)
-  var strip = channel.read(encode(rng.bytes(40)), seed)
-  strip[at..at + size].copy_from(Channel { ..channel, taps: [] }.read(List.filled(size, false), at))
+  strip = overwritten(channel.read(encode(rng.bytes(40)), seed), at, blank_tape(channel, size, at))
 
   expect read_anew(strip).doubtful == whole_blocks(0, 4)
   expect outlines(silence(lead) + strip + silence(5)).map(found => found.doubtful)
@@ -777,14 +758,14 @@ test "wherever a dropout is in the preamble, a reader and a scanner doubt every 
 }
 
 test "a dropout in the preamble makes every block doubtful, and none of them flat" {
-  capture = silenced(strip_c(), 100, 199)
+  capture = overwritten(strip_c(), 100, silence(100))
   expect outlines(capture) == [whole_c(whole_blocks(0, 39))]
   expect scan(capture)[0].output.bytes == digits.repeat(8).bytes
 }
 
 test "a strip is whole if its sixteenth flat block is its last, and not if one more follows" {
-  expect outlines(with_dropout(strip_c(), 1915, 2894)) == [whole_c(whole_blocks(24, 39))]
-  expect outlines(with_dropout(strip_c(), 1850, 2829)) == [gone_blank(2925, 312)]
+  expect outlines(overwritten(strip_c(), 1915, hiss(980))) == [whole_c(whole_blocks(24, 39))]
+  expect outlines(overwritten(strip_c(), 1850, hiss(980))) == [gone_blank(2925, 312)]
 }
 
 test "a strip ends once, whether the next one cuts it short before blank tape does, or with it" {
@@ -813,7 +794,7 @@ test "blank tape cuts a strip short before the capture's end does, even as it's 
 // Strip A twice, with a dropout over the first one's end and the second one's start.
 fn ruined_pair(head: Channel) -> List<i16> {
   strip = head.read(encode(digits))
-  silenced(strip + strip, 690, 899)
+  overwritten(strip + strip, 690, silence(210))
 }
 
 test "a strip is cut short by the end of a preamble that the search missed" {
@@ -847,12 +828,10 @@ fn any_ruined_pair(seed: Int, most: Int) -> (List<i16>, Int) {
   ][rng.below(4)]
   first = encode(rng.bytes(rng.below(33)))
   lead = first + List.filled(65 * rng.below(3), false)
-  var capture = channel.read(lead + encode(rng.bytes(rng.below(33))) + [false; 5], seed)
+  capture = channel.read(lead + encode(rng.bytes(rng.below(33))) + [false; 5], seed)
 
   (from, to) = (first.size - rng.between(10, 65), lead.size + rng.between(100, most))
-  blank = Channel { ..channel, taps: [] }.read(List.filled(to - from, false), seed)
-  capture[from..to].copy_from(blank)
-  (capture, lead.size)
+  (overwritten(capture, from, blank_tape(channel, to - from, seed)), lead.size)
 }
 
 test "no strip reaches the data of the next, so long as that one's preamble ends soundly" (
@@ -1002,15 +981,12 @@ fn any_capture(seed: Int) -> List<i16> {
       Channel { taps: List.filled_by(6, _ => F64(rng.between(-30_000, 30_000))) },
     ][rng.below(4)]
 
-    gap = Channel { ..channel, taps: [] }
-    if rng.chance(0.5) {
-      capture.extend(gap.read(List.filled(rng.below(200), false), seed))
-    }
+    if rng.chance(0.5) { capture.extend(blank_tape(channel, rng.below(200), seed)) }
 
     var strip = channel.read(encode(rng.bytes(rng.below(33))), rng.below(1000))
     if rng.chance(0.3) {
       at = rng.below(strip.size - 40)
-      strip[at..at + 40].fill([i16(0), 32_767, -32_768][rng.below(3)])
+      strip = overwritten(strip, at, List.filled(40, [i16(0), 32_767, -32_768][rng.below(3)]))
     }
 
     if rng.chance(0.3) {
@@ -1041,8 +1017,7 @@ fn blank_capture(seed: Int) -> List<i16> {
     if rng.chance(0.3) { strip[rng.below(strip.size)] += 1 }
     if rng.chance(0.6) {
       (at, size) = (rng.between(325, strip.size - 900), rng.between(850, 1200))
-      blank = Channel { ..channel, taps: [] }.read(List.filled(size, false), seed)
-      strip = strip[..at] + blank + strip[min(at + size, strip.size)..]
+      strip = strip[..at] + blank_tape(channel, size, seed) + strip[min(at + size, strip.size)..]
     }
 
     capture.extend(strip[..strip.size - [0, rng.below(200)][rng.below(2)]])

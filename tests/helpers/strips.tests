@@ -46,3 +46,14 @@ pub fn alternating(size: Size, level: i16) -> List<i16> {
 
 // It's quiet enough to be flat, but no pulse explains it exactly.
 pub fn hiss(size: Size) -> List<i16> { alternating(size, 100) }
+
+// What a head gives where there's no signal, which is just its offset and its noise.
+pub fn blank_tape(head: Channel, size: Size, seed: Int) -> List<i16> {
+  Channel { ..head, taps: [] }.read(List.filled(size, false), seed)
+}
+
+// Replaces the samples from `start` on with others. A dropout is silence, hiss or blank tape.
+pub fn overwritten(take samples: List<i16>, start: Int, others: [i16]) -> List<i16> {
+  samples[start..start + others.size].copy_from(others)
+  samples
+}
