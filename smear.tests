@@ -537,21 +537,35 @@ const peaked_pulse = Pulse {
 const plain_pulse = Pulse { taps: [1000.0, 0.0, 0.0, 0.0, 0.0, 0.0], offset: 0.0, noise: 0.0 }
 
 // A clean strip from the peaked head, with no doubts or patches.
-fn whole(start: Int, end: Int, bytes: [u8]) -> Strip {
+fn whole(start: Int, end: Int, bytes: [u8] = "") -> Strip {
   Strip { start, end, is_whole: true, pulse: peaked_pulse, output: Output { bytes } }
 }
 
-fn cut(start: Int, end: Int, bytes: [u8]) -> Strip {
+fn cut(start: Int, end: Int, bytes: [u8] = "") -> Strip {
   Strip { ..whole(start, end, bytes), is_whole: false }
 }
 
-// Scans by the one call, and checks that one sample at a time gives the same.
+// A damaged block's bytes are whatever a reader gives. So this checks that a reader gives `size`
+// bytes for the strip, which start with those that are known, and takes all but the doubts from it.
+fn damaged(known: Strip, capture: [i16], size: Int, take doubtful: List<Int>) -> Strip {
+  output = read_anew(capture[known.start..known.end])
+  expect output.bytes.size == size and output.bytes.starts_with(known.output.bytes)
+  pulse = pulse_at(capture, known.start) else panic("a reader accepts the preamble")
+  Strip { ..known, pulse, output: Output { ..output, doubtful } }
+}
+
+// Scans by the one call, and checks that one sample at a time gives the same, and that each strip
+// holds what a new reader gives.
 fn scan_both_ways(capture: [i16]) -> List<Strip> {
   var scanning = Scanner.new(), events = List<Event>()
   for sample in capture { scanning.push([sample], edit events) }
   scanning.finish(edit events)
   strips = scan(capture)
   expect strips_of(events) == strips
+  for strip in strips {
+    expect strip.output == read_anew(capture[strip.start..strip.end])
+  }
+
   strips
 }
 
@@ -608,11 +622,8 @@ test "no start wins by leaving a spike out, if a reader gets the strip right" (s
 test "strips that are back to back each learn their own pulse" {
   third = Channel { taps: [-1000.0], offset: 5000.0 }.read(encode("Smeared!"))
   pulse = Pulse { taps: [-1000.0, 0.0, 0.0, 0.0, 0.0, 0.0], offset: 5000.0, noise: 0.0 }
-  expect scan_both_ways(strip_a() + peaked_head.read(encode("")) + third) == [
-    whole(0, 715, digits),
-    whole(715, 1105, ""),
-    Strip { ..whole(1105, 1560, "Smeared!"), pulse },
-  ]
+  expect scan_both_ways(strip_a() + peaked_head.read(encode("")) + third)
+    == [whole(0, 715, digits), whole(715, 1105), Strip { ..whole(1105, 1560, "Smeared!"), pulse }]
 }
 
 test "a strip that's recorded over is cut short, even in its preamble" {
@@ -622,8 +633,7 @@ test "a strip that's recorded over is cut short, even in its preamble" {
   // The first pulse still comes from 325 samples, though the last 65 are the second strip's.
   capture = strip_a()[..260] + strip_b()
   pulse = pulse_at(capture, 0) else panic("most of the preamble is there")
-  expect scan_both_ways(capture)
-    == [Strip { ..cut(0, 270, ""), pulse }, whole(260, 715, "Smeared!")]
+  expect scan_both_ways(capture) == [Strip { ..cut(0, 270), pulse }, whole(260, 715, "Smeared!")]
 }
 
 test "a strip may end whole with the next one's tenth sample, and no later" {
@@ -647,22 +657,21 @@ test "a scanned strip is whole with four bits of its postamble misread" {
 
 test "a scanned strip runs on into blank tape with five bits of its postamble misread" {
   capture = with_misread_postamble(664)
-  output = read_anew(capture)
-  expect scan_both_ways(capture) == [Strip { ..cut(0, 915, ""), pulse: plain_pulse, output }]
-  expect output.bytes.size == 64 and output.bytes.starts_with(digits)
-  expect output.doubtful == whole_blocks(5, 7)
+  expect scan_both_ways(capture) == [
+    Strip { ..damaged(cut(0, 915, digits), capture, 64, whole_blocks(5, 7)), pulse: plain_pulse },
+  ]
 }
 
 test "a later strip's doubts and patches count from its own first block" {
-  damaged = overwritten(strip_a(), 470, silence(100))
+  second = overwritten(strip_a(), 470, silence(100))
   output = Output {
     bytes: replaced(16, "36f7f67fe7a23bf9137eb38d5747"),
     doubtful: whole_blocks(2, 3),
     patches: [Patch { block: 2, start: 14, pattern: 0b1 }],
   }
 
-  expect scan_both_ways(strip_b() + silence(77) + damaged)
-    == [whole(0, 455, "Smeared!"), Strip { ..whole(532, 1247, ""), output }]
+  expect scan_both_ways(strip_b() + silence(77) + second)
+    == [whole(0, 455, "Smeared!"), Strip { ..whole(532, 1247), output }]
 }
 
 test "a capture with no whole preamble has no strip" {
@@ -678,68 +687,46 @@ test "a capture with no whole preamble has no strip" {
 }
 
 test "a strip is cut short at the capture's end" {
-  expect scan_both_ways(strip_a()[..325]) == [cut(0, 325, "")]
+  expect scan_both_ways(strip_a()[..325]) == [cut(0, 325)]
   expect scan_both_ways(strip_a()[..714]) == [cut(0, 714, digits.bytes[..32])]
-}
-
-// What the tests of blank tape know of a strip. A damaged block's bytes are whatever a reader
-// gives.
-data Outline { start: Int = 0, end: Int, is_whole: Bool, size: Int, doubtful: List<Int> = [] }
-
-// Scans both ways, and checks each strip's contents against a new reader's.
-fn outlines(capture: [i16]) -> List<Outline> {
-  var found = List<Outline>()
-  for Strip { start, end, is_whole, output, .. } in scan_both_ways(capture) {
-    expect output == read_anew(capture[start..end])
-    found.push(Outline { start, end, is_whole, size: output.bytes.size, doubtful: output.doubtful })
-  }
-
-  found
-}
-
-// A strip at 0 that's cut short, and whose last 16 blocks are its only doubtful ones.
-fn gone_blank(end: Int, size: Int) -> Outline {
-  Outline { end, is_whole: false, size, doubtful: whole_blocks(size / 8 - 16, size / 8 - 1) }
-}
-
-fn whole_b(start: Int) -> Outline { Outline { start, end: start + 455, is_whole: true, size: 8 } }
-
-fn whole_c(take doubtful: List<Int>) -> Outline {
-  Outline { end: 2990, is_whole: true, size: 320, doubtful }
 }
 
 test "a strip that runs into hiss is cut short with its sixteenth flat block" {
   capture = strip_a()[..600] + hiss(10_000)
-  expect outlines(capture) == [gone_blank(1690, 160)]
-  expect scan(capture)[0].output.bytes[..32] == digits.bytes[..32]
+  expect scan_both_ways(capture)
+    == [damaged(cut(0, 1690, digits.bytes[..32]), capture, 160, whole_blocks(4, 19))]
 }
 
 test "the search goes on after a strip is cut short by silence" {
   capture = with_misread_postamble(664)[..715] + silence(5000) + strip_b()
-  expect outlines(capture) == [gone_blank(1755, 168), whole_b(5715)]
-  expect scan(capture)[0].output.bytes[..40] == digits.bytes
+  expect scan_both_ways(capture) == [
+    damaged(cut(0, 1755, digits), capture, 168, whole_blocks(5, 20)),
+    whole(5715, 6170, "Smeared!"),
+  ]
 }
 
 test "a strip outlasts 15 flat blocks, and only a reader gets what follows 16" {
-  expect outlines(overwritten(strip_c(), 485, hiss(915))) == [whole_c(whole_blocks(2, 16))]
+  var capture = overwritten(strip_c(), 485, hiss(915))
+  expect scan_both_ways(capture) == [damaged(whole(0, 2990), capture, 320, whole_blocks(2, 16))]
 
   capture = overwritten(strip_c(), 485, hiss(980))
-  expect outlines(capture) == [gone_blank(1560, 144)]
+  expect scan_both_ways(capture) == [damaged(cut(0, 1560), capture, 144, whole_blocks(2, 17))]
   bytes = decode(capture).bytes
   expect bytes.size == 320 and bytes[144..] == digits.repeat(8).bytes[144..]
 }
 
 test "a sound block sets the count of flat ones back to zero" {
   capture = overwritten(overwritten(strip_c(), 485, hiss(915)), 1525, hiss(915))
-  expect outlines(capture) == [whole_c(whole_blocks(2, 16) + whole_blocks(18, 32))]
+  expect scan_both_ways(capture)
+    == [damaged(whole(0, 2990), capture, 320, whole_blocks(2, 16) + whole_blocks(18, 32))]
 }
 
 test "a block that only fits badly doesn't count as flat, and sets the count back too" {
   var capture = overwritten(strip_c(), 485, alternating(1955, 20_000))
-  expect outlines(capture) == [whole_c(whole_blocks(2, 32))]
+  expect scan_both_ways(capture) == [damaged(whole(0, 2990), capture, 320, whole_blocks(2, 32))]
 
   capture = overwritten(overwritten(capture, 485, hiss(915)), 1525, hiss(915))
-  expect outlines(capture) == [whole_c(whole_blocks(2, 32))]
+  expect scan_both_ways(capture) == [damaged(whole(0, 2990), capture, 320, whole_blocks(2, 32))]
 }
 
 test "wherever a dropout is in the preamble, a reader and a scanner doubt every position" (
@@ -753,42 +740,45 @@ test "wherever a dropout is in the preamble, a reader and a scanner doubt every 
   strip = overwritten(channel.read(encode(rng.bytes(40)), seed), at, blank_tape(channel, size, at))
 
   expect read_anew(strip).doubtful == whole_blocks(0, 4)
-  expect outlines(silence(lead) + strip + silence(5)).map(found => found.doubtful)
+  expect scan_both_ways(silence(lead) + strip + silence(5)).map(found => found.output.doubtful)
     == [whole_blocks(0, 4)]
 }
 
 test "a dropout in the preamble makes every block doubtful, and none of them flat" {
   capture = overwritten(strip_c(), 100, silence(100))
-  expect outlines(capture) == [whole_c(whole_blocks(0, 39))]
-  expect scan(capture)[0].output.bytes == digits.repeat(8).bytes
+  expect scan_both_ways(capture)
+    == [damaged(whole(0, 2990, digits.repeat(8)), capture, 320, whole_blocks(0, 39))]
 }
 
 test "a strip is whole if its sixteenth flat block is its last, and not if one more follows" {
-  expect outlines(overwritten(strip_c(), 1915, hiss(980))) == [whole_c(whole_blocks(24, 39))]
-  expect outlines(overwritten(strip_c(), 1850, hiss(980))) == [gone_blank(2925, 312)]
+  var capture = overwritten(strip_c(), 1915, hiss(980))
+  expect scan_both_ways(capture) == [damaged(whole(0, 2990), capture, 320, whole_blocks(24, 39))]
+
+  capture = overwritten(strip_c(), 1850, hiss(980))
+  expect scan_both_ways(capture) == [damaged(cut(0, 2925), capture, 312, whole_blocks(23, 38))]
 }
 
 test "a strip ends once, whether the next one cuts it short before blank tape does, or with it" {
-  (gap, first) = each(
-    (1079, Outline { end: 1689, is_whole: false, size: 152, doubtful: whole_blocks(4, 18) }),
-    (1080, gone_blank(1690, 160)),
-    (1081, gone_blank(1690, 160)),
-  )
-
-  expect outlines(strip_a()[..600] + hiss(gap) + strip_b()) == [first, whole_b(600 + gap)]
+  (gap, end, blocks) = each((1079, 1689, 19), (1080, 1690, 20), (1081, 1690, 20))
+  capture = strip_a()[..600] + hiss(gap) + strip_b()
+  expect scan_both_ways(capture) == [
+    damaged(cut(0, end), capture, 8 * blocks, whole_blocks(4, blocks - 1)),
+    whole(600 + gap, 1055 + gap, "Smeared!"),
+  ]
 }
 
 test "each strip counts its flat blocks from zero" {
-  expect outlines(strip_a()[..600] + hiss(700) + strip_a()[..325] + hiss(5000)) == [
-    Outline { end: 1310, is_whole: false, size: 112, doubtful: whole_blocks(4, 13) },
-    Outline { ..gone_blank(2730, 128), start: 1300 },
+  capture = strip_a()[..600] + hiss(700) + strip_a()[..325] + hiss(5000)
+  expect scan_both_ways(capture) == [
+    damaged(cut(0, 1310), capture, 112, whole_blocks(4, 13)),
+    damaged(cut(1300, 2730), capture, 128, whole_blocks(0, 15)),
   ]
 }
 
 test "blank tape cuts a strip short before the capture's end does, even as it's finished" {
   size = each(1689, 1690, 1691, 1755, 2024, 2025)
   capture = strip_a()[..600] + hiss(size - 600)
-  expect outlines(capture).map(strip => strip.end) == [min(size, 1690)]
+  expect scan_both_ways(capture).map(strip => strip.end) == [min(size, 1690)]
 }
 
 // Strip A twice, with a dropout over the first one's end and the second one's start.
@@ -799,10 +789,9 @@ fn ruined_pair(head: Channel) -> List<i16> {
 
 test "a strip is cut short by the end of a preamble that the search missed" {
   capture = ruined_pair(peaked_head)
-  first = Outline { end: 1040, is_whole: false, size: 80, doubtful: whole_blocks(5, 9) }
-  expect outlines(capture) == [first]
-  expect scan(capture)[0].output.bytes[..40] == digits.bytes
-  expect outlines(capture + strip_b()) == [first, whole_b(1430)]
+  first = damaged(cut(0, 1040, digits), capture, 80, whole_blocks(5, 9))
+  expect scan_both_ways(capture) == [first]
+  expect scan_both_ways(capture + strip_b()) == [first, whole(1430, 1885, "Smeared!")]
 
   // A reader doesn't look for it.
   expect decode_both_ways(capture).bytes.size == 128
@@ -812,7 +801,8 @@ test "four bits of that preamble's end may be misread, and no more" {
   (last, end, is_whole, size) = each((983, 1040, false, 80), (984, 1430, true, 128))
   var capture = ruined_pair(plain_head)
   for n in 980..=last { capture[n] = -capture[n] }
-  expect outlines(capture).map(strip => (strip.start, strip.end, strip.is_whole, strip.size))
+  strips = scan_both_ways(capture)
+  expect strips.map(strip => (strip.start, strip.end, strip.is_whole, strip.output.bytes.size))
     == [(0, end, is_whole, size)]
 }
 
@@ -848,22 +838,21 @@ fn flat_data() -> List<u8> { written_as(0, 20) + digits.bytes }
 test "a clean strip reads back, though its own data makes 16 flat blocks in a row" {
   capture = each(peaked_head, plain_head).read(encode(flat_data()))
   for block in 0..25 { expect plain.is_flat(capture, block) == (block <= 20) }
-  expect outlines(capture)
-    == [Outline { end: 2015, is_whole: true, size: 200, doubtful: whole_blocks(0, 20) }]
-  expect scan(capture)[0].output.bytes == flat_data()
+  expect scan_both_ways(capture)
+    == [damaged(whole(0, 2015, flat_data()), capture, 200, whole_blocks(0, 20))]
 }
 
 test "flat data cuts a strip short as soon as one of its samples is off" {
   (at, end) = each((100, 1430), (400, 1430), (1429, 1430), (1430, 1495), (1754, 1755), (1755, 2015))
   var capture = plain_head.read(encode(flat_data()))
   capture[at] += 1
-  expect outlines(capture).map(strip => (strip.end, strip.is_whole)) == [(end, end == 2015)]
+  expect scan_both_ways(capture).map(strip => (strip.end, strip.is_whole)) == [(end, end == 2015)]
 }
 
 test "silence that continues a clean strip exactly can't be told from its data" {
   capture = strip_a()[..325] + silence(2015 - 325)
   expect capture == peaked_head.read(encode(written_as(0, 26)))[..2015]
-  expect outlines(capture).map(strip => strip.end) == [2015]
+  expect scan_both_ways(capture).map(strip => strip.end) == [2015]
 }
 
 // A slow and obvious scanner, which has the whole capture at hand and trains anew at every start.
@@ -1091,7 +1080,7 @@ test "a clean strip of flat data reads back too, whatever the pulse" (
 test "data that imitates a postamble or a preamble fools a scanner, but not a reader" {
   ending = written_as(layout.postamble.payload, 2)
   expect decode(peaked_head.read(encode(ending))).bytes == ending
-  expect scan(peaked_head.read(encode(ending))) == [whole(0, 390, "")]
+  expect scan(peaked_head.read(encode(ending))) == [whole(0, 390)]
 
   var starting = List<u8>()
   for number, bits in layout.preamble.chunks(65) {
