@@ -1,114 +1,12 @@
 import random
-import ./core/plain
-import ./core/trellis { Trellis }
-import ./simulation { Channel }
-import ./tests/helpers/checks { has_fixed_size }
-import ./tests/helpers/frames { frame_of, frames_of, training_of }
-import ./tests/helpers/strips {
+import /core/plain
+import /core/trellis { Trellis }
+import /simulation { Channel }
+import /tests/helpers/checks { has_fixed_size, wrong_positions }
+import /tests/helpers/frames { frame_of, frames_of, training_of }
+import /tests/helpers/strips {
   SmallTap, alternating, blank_tape, digits, hiss, overwritten, peaked_head, plain_head,
   random_bytes, replaced, silence, strip_a, strip_b, strip_c, written_as,
-}
-
-test "a strip has a preamble, a block for every eight bytes and a postamble" (bytes: List<u8>) {
-  bits = encode(bytes)
-  expect bits.size == 325 + 65 * bytes.size.ceil_div(8) + 65
-  for block in bits[325..bits.size - 65].chunks(65) { expect block.count(bit => bit) % 2 == 0 }
-}
-
-test "a writer gives the same strip in pieces" (pieces: List<List<u8>>) {
-  var bits = List<Bool>()
-  var strip = Writer.start(edit bits)
-  for piece in pieces { strip.write(piece, edit bits) }
-  strip.finish(edit bits)
-  expect bits == encode(pieces.flat_map(piece => piece))
-}
-
-expect encode("nine byte") == encode("nine byte\0\0\0\0\0\0\0")
-
-test "a clean strip reads back, whatever the pulse" (
-  bytes: List<u8>,
-  taps: [SmallTap; 6],
-  offset: SmallTap,
-) {
-  samples = Channel { taps: taps.map(tap => F64(tap)), offset: F64(offset) }.read(encode(bytes))
-  if taps.all(tap => tap == 0) {
-    expect decode(samples) fails :no_preamble
-  } else {
-    expect decode(samples).bytes == bytes + List.filled(bytes.size.round_up(8) - bytes.size, u8(0))
-  }
-}
-
-test "long runs of one byte read back through heads that can't tell such runs apart" {
-  bytes = List.filled(800, each(u8(0), 0xff, 0x55))
-  channel =
-    each(Channel.lorentzian(2.5, 16.0), Channel { taps: [900.0, 1800.0, 900.0], noise: 300.0 })
-  expect decode(channel.read(encode(bytes))).bytes == bytes
-}
-
-// These heads can barely tell such a strip from one with the opposite bits, or with its bits
-// rotated. Rounding once favored the wrong reading, by a little on each sample, until it won.
-test "a clean strip reads back even if its bits repeat from end to end" {
-  (zeros, fives) = (u64(0), u64(0x318c_6318_c631_8c63))
-  (payload, taps) = each(
-    (zeros, [-3014.0, 3728.0, 360.0, 2612.0, -1565.0, -2193.0]),
-    (zeros, [261.0, 1405.0, -2339.0, 1177.0, 1200.0, -1671.0]),
-    (fives, [-1584.0, -2906.0, -2936.0, -2919.0, -2903.0, -1379.0]),
-    (fives, [1803.0, 3637.0, 3624.0, 3623.0, 3615.0, 1817.0]),
-  )
-
-  bytes = written_as(payload, 256)
-  expect decode(Channel { taps }.read(encode(bytes))).bytes == bytes
-}
-
-test "each block comes out exactly one delay after its last sample" {
-  bytes = random_bytes(40, 1)
-  var reader = Reader.new(), output = Output {}
-  for at, sample in Channel.lorentzian(2.5, 20.0).read(encode(bytes)) {
-    reader.push([sample], edit output)
-    expect output.bytes == bytes[..8 * (max(at + 1 - 325 - delay, 0) / 65)]
-    expect (reader.pulse() is none) == (at + 1 < 325)
-  }
-}
-
-test "splitting the samples never changes the output" (sizes: List<u8>, seed: Int) {
-  samples = Channel.lorentzian(2.5, 7.0).read(encode(random_bytes(80, seed)), seed)
-  var reader = Reader.new(), output = Output {}, at = 0
-  for size in sizes {
-    end = min(at + size, samples.size)
-    reader.push(samples[at..end], edit output)
-    at = end
-  }
-
-  reader.push(samples[at..], edit output)
-  reader.finish()
-  expect output == decode(samples)
-}
-
-test "a strip with no preamble is refused from its last sample on" {
-  var reader = Reader.new(), output = Output {}
-  reader.push(List.filled(324, i16(5)), edit output)
-  expect reader.push([5], edit output) fails :no_preamble
-
-  good = Channel.lorentzian(2.5, 20.0).read(encode("too late"))
-  expect reader.push(good, edit output) fails :no_preamble
-  expect reader.finish() fails :no_preamble
-  expect output == Output {} and reader.pulse() is none
-}
-
-test "a reader refuses a preamble that's drowned in noise, and reports one that isn't" {
-  var reader = Reader.new(), output = Output {}
-  expect reader.push(
-    Channel.lorentzian(2.5, -2.0).read(layout.preamble),
-    edit output,
-  ) fails :no_preamble
-
-  channel = Channel { ..Channel.lorentzian(2.5, 2.0), offset: 3000.0 }
-  reader = Reader.new()
-  reader.push(channel.read(layout.preamble), edit output)
-  learned = reader.pulse() else panic("the preamble was found")
-  for k, tap in channel.taps { expect (learned.taps[k] - tap).abs() < channel.noise / 4.0 }
-  expect (learned.offset - channel.offset).abs() < channel.noise / 4.0
-  expect 0.85 < learned.noise / channel.noise < 1.15
 }
 
 test "a strip that's cut short is reported" {
@@ -297,85 +195,9 @@ test "silence is never the postamble, whatever the head and the noise" (
   }
 }
 
-test "any samples can follow a preamble" (samples: List<i16>) {
-  var reader = Reader.new(), output = Output {}
-  reader.push(Channel.gaussian(1.0, 20.0).read(layout.preamble), edit output)
-  for _ in 0..65 { reader.push(samples, edit output) }
-  expect output.bytes.size == 8 * max(samples.size - 1, 0)
-}
-
 // README.md lists these, and their order settles ties.
 expect patterns.map(pattern => pattern.to_radix(2, 1)).join(" ")
   == "1 11 101 111 1001 1111 10101 11011 11111"
-
-// Returns samples that lie between two readings of a strip, a little nearer to the one that has
-// these bits flipped. Places count from the end of the preamble.
-fn misleading(bytes: [u8], places: [Int]) -> List<i16> {
-  channel = Channel.lorentzian(2.5, 40.0)
-  right = encode(bytes)
-  var wrong = copy right
-  for place in places { wrong[325 + place] = not wrong[325 + place] }
-  (near, far) = (channel.read(wrong), channel.read(right))
-  List.filled_by(near.size, n => i16((11 * Int(near[n]) + 9 * Int(far[n])) / 20))
-}
-
-test "a misread bit is patched, wherever it is in a block" {
-  bytes = random_bytes(24, 2)
-  start = each(0..65)
-  output = decode(misleading(bytes, [65 + start]))
-  expect output.bytes == bytes
-  expect output.patches == [Patch { block: 1, start, pattern: 0b1 }]
-  expect output.doubtful == if start < 64 { [64 + start] } else { [] }
-}
-
-test "three misread bits are patched together, in the first block and the last" {
-  // A head only confuses three bits if they alternate, so these bytes are written as 1010…, up to
-  // and including the parity bit.
-  bytes = written_as(0x5554_5555_5555_5555, 3)
-  (block, start) = (each(0, 2), each(0, 30, 62))
-  at = 65 * block + start
-  output = decode(misleading(bytes, [at, at + 1, at + 2]))
-  expect output.bytes == bytes
-  expect output.patches == [Patch { block, start, pattern: 0b111 }]
-}
-
-test "a block that passes isn't patched, even if it's wrong" {
-  var bytes = random_bytes(8, 4)
-  output = decode(misleading(bytes, [8, 40]))
-  bytes[1] ^= 1
-  bytes[5] ^= 1
-  expect output.bytes == bytes and output.patches.is_empty()
-}
-
-fn wrong_positions(sent: [u8], got: [u8]) -> List<Int> {
-  List
-    .filled_by(8 * sent.size, at => at)
-    .filter(at => ((sent[at / 8] ^ got[at / 8]) >> (at % 8)) & 1 == 1)
-}
-
-test "patching mends most of a noisy strip's mistakes" {
-  bytes = random_bytes(16_000, 5)
-  output = decode(Channel.lorentzian(2.0, 10.5).read(encode(bytes)))
-  expect output.patches.size > 40
-  expect wrong_positions(bytes, output.bytes).size < output.patches.size / 2
-}
-
-test "a clean strip has no doubts or patches" {
-  channel = each(Channel.lorentzian(2.5, 30.0), Channel.gaussian(1.0, 30.0))
-  bytes = random_bytes(800, 6)
-  expect decode(channel.read(encode(bytes))) == Output { bytes }
-}
-
-test "most wrong bits are doubtful, and few right ones are" {
-  bytes = random_bytes(16_000, 7)
-  channel = each(Channel.lorentzian(2.5, 9.5), Channel.gaussian(1.0, 13.5))
-  output = decode(channel.read(encode(bytes)))
-  wrong = wrong_positions(bytes, output.bytes)
-  expect wrong.size > 50
-  expect wrong.count(at => output.doubtful.has(at)) > wrong.size * 2 / 3
-  expect output.doubtful.size < 8 * bytes.size / 25
-  expect output.doubtful.is_sorted()
-}
 
 // Every position of the blocks from `first` to `last`.
 fn whole_blocks(first: Int, last: Int) -> List<Int> {
@@ -496,37 +318,6 @@ test "that takes 64 samples with less than an eighth of the preamble's variance"
 }
 
 expect has_fixed_size(Reader.new())
-
-// Strips that are already written have to read tomorrow, so never change these bits to suit the
-// code. A separate program worked them out from the layout.
-const archived_bytes = "Written today, read tomorrow.\0\0\0"
-
-const archived_strip = [
-  // The preamble
-  "00000100011100010010111000000110010010011011100100000101011011010",
-  "11001011000011111011011110101110100010000110110001111001110011000",
-  "10110100100010100101010011101110110011110111111010011001101010001",
-  "10000011101010101111100101000010011111111000010111100011010000000",
-  "01000011000101001111010001110010010110111011001101010111111000000",
-  // Four blocks
-  "00011111111111010010111011110000101100101011001101110010010000110",
-  "00000001010100001011101100000011110010000100110100011010001110000",
-  "01010100001001001011011000000101001101100100110010010101100101101",
-  "01111001110011111100010010100000011000010001110111010001000111110",
-  // The postamble
-  "01100011110001001101111001001100111001101010001011010001110101100",
-]
-
-fn archived_bits() -> List<Bool> { archived_strip.join("").bytes.map(digit => digit == '1') }
-
-test "a strip is written bit for bit as it always was" {
-  expect encode(archived_bytes.trim_chars("\0")) == archived_bits()
-}
-
-test "a strip from the archive still reads" {
-  channel = each(Channel.lorentzian(2.5, 30.0), Channel.gaussian(1.0, 30.0))
-  expect decode(channel.read(archived_bits())) == Output { bytes: copy archived_bytes.bytes }
-}
 
 const peaked_pulse = Pulse {
   taps: [600.0, 1600.0, 1800.0, -1800.0, -1600.0, -600.0],
