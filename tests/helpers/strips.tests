@@ -57,3 +57,12 @@ pub fn overwritten(take samples: List<i16>, start: Int, others: [i16]) -> List<i
   samples[start..start + others.size].copy_from(others)
   samples
 }
+
+// Gives a clean strip's preamble about this much noise.
+pub fn roughened(take samples: List<i16>, amount: i16) -> List<i16> {
+  for n in 0..325 {
+    samples[n] += if n % 2 == 0 { amount } else { -amount }
+  }
+
+  samples
+}
