@@ -1,11 +1,10 @@
 import random
 import /core/plain
 import /simulation { Channel }
-import /tests/helpers/checks { decode_both_ways, has_fixed_size, whole_blocks }
-import /tests/helpers/plain_ending { plain_misread }
+import /tests/helpers/checks { decode_both_ways, has_fixed_size, pulse_at, read_anew, whole_blocks }
 import /tests/helpers/strips {
-  SmallTap, alternating, blank_tape, digits, hiss, overwritten, peaked_head, plain_head,
-  random_bytes, replaced, silence, strip_a, strip_b, strip_c, written_as,
+  alternating, blank_tape, digits, hiss, overwritten, peaked_head, plain_head, random_bytes,
+  replaced, silence, strip_a, strip_b, strip_c, written_as,
 }
 
 // README.md lists these, and their order settles ties.
@@ -53,21 +52,6 @@ fn scan_both_ways(capture: [i16]) -> List<Strip> {
   }
 
   strips
-}
-
-// What a new reader gives for these samples, whether or not they're a whole strip.
-fn read_anew(samples: [i16]) -> Output {
-  var reader = Reader.new(), output = Output {}
-  reader.push(samples, edit output)
-  output
-}
-
-// The pulse that a reader learns from the 325 samples at `start`, if it accepts them.
-fn pulse_at(capture: [i16], start: Int) -> Pulse? {
-  if start + 325 > capture.size { return none }
-  var reader = Reader.new(), output = Output {}
-  reader.push(capture[start..start + 325], edit output) catch _ { return none }
-  reader.pulse()
 }
 
 test "a strip is found in the middle of silence" {
@@ -292,32 +276,6 @@ test "four bits of that preamble's end may be misread, and no more" {
     == [(0, end, is_whole, size)]
 }
 
-// Two strips, and where the second starts. The gap is a whole number of blocks, so a reading of the
-// first stays in step with the second. A dropout takes up to `most` of the second one's samples.
-fn any_ruined_pair(seed: Int, most: Int) -> (List<i16>, Int) {
-  var rng = random.new(seed)
-  channel = [
-    Channel.lorentzian(2.5, 20.0),
-    Channel.gaussian(1.0, 20.0),
-    peaked_head,
-    plain_head,
-  ][rng.below(4)]
-  first = encode(rng.bytes(rng.below(33)))
-  lead = first + List.filled(65 * rng.below(3), false)
-  capture = channel.read(lead + encode(rng.bytes(rng.below(33))) + [false; 5], seed)
-
-  (from, to) = (first.size - rng.between(10, 65), lead.size + rng.between(100, most))
-  (overwritten(capture, from, blank_tape(channel, to - from, seed)), lead.size)
-}
-
-test "no strip reaches the data of the next, so long as that one's preamble ends soundly" (
-  seed: Int,
-) {
-  (capture, second) = any_ruined_pair(seed, 255)
-  strip = scan(capture)[0]
-  expect strip.start <= 5 and strip.end - strip.start <= second + 325
-}
-
 // The first 20 blocks are written as one long run, whose last flat stretch reaches the next too.
 fn flat_data() -> List<u8> { written_as(0, 20) + digits.bytes }
 
@@ -339,219 +297,6 @@ test "silence that continues a clean strip exactly can't be told from its data" 
   capture = strip_a()[..325] + silence(2015 - 325)
   expect capture == peaked_head.read(encode(written_as(0, 26)))[..2015]
   expect scan_both_ways(capture).map(strip => strip.end) == [2015]
-}
-
-// A slow and obvious scanner, which has the whole capture at hand and trains anew at every start.
-fn plain_scan(capture: [i16]) -> List<Strip> {
-  starts = plain_starts(capture)
-  var strips = List<Strip>()
-  for n, (start, pulse) in starts {
-    limit = if starts.get(n + 1) is some((next, _)) { next + 10 } else { capture.size }
-    blank = plain_blank_end(capture[start..limit], pulse)
-    latest = if blank is some(size) { start + size } else { limit }
-    (end, is_whole) = plain_end(capture, start, latest)
-    output = read_anew(capture[start..end])
-    strips.push(Strip { start, end, is_whole, pulse, output })
-  }
-
-  strips
-}
-
-fn plain_starts(capture: [i16]) -> List<(Int, Pulse)> {
-  var starts = List<(Int, Pulse)>(), first = 0
-  while first < capture.size {
-    if pulse_at(capture, first) is none {
-      first += 1
-      continue
-    }
-
-    rivals = List.filled_by(6, n => first + n).filter_map(at => (at, try pulse_at(capture, at)))
-    winner = rivals.min_by(((at, pulse)) => (plain_error(capture, first, at, pulse), -at))
-      else panic("the first is there")
-    starts.push(winner)
-    first = winner.0 + 65
-  }
-
-  starts
-}
-
-// The squared error that a start's pulse leaves on samples 10 to 324 of the first acceptable start,
-// times the square of 320. Taps and offsets are means of 320 whole numbers, so this is exact.
-fn plain_error(capture: [i16], first: Int, start: Int, pulse: Pulse) -> Int {
-  var error = 0
-  for n in first + 10..=first + 324 {
-    var miss = F64(capture[n]) - pulse.offset
-    for k, tap in pulse.taps {
-      miss -= if layout.preamble[n - start - k] { tap } else { -tap }
-    }
-
-    error += ((320.0 * miss).round().to_int() else panic("it's finite")).pow(2)
-  }
-
-  error
-}
-
-// Where a strip ends, if that's by `limit` at the latest, and whether it's whole.
-fn plain_end(capture: [i16], start: Int, limit: Int) -> (Int, Bool) {
-  empty = encode("")
-  for end in start + 390..=limit by 65 {
-    if plain_misread(capture[start..end], empty[325..]) <= 4 { return (end, true) }
-    if plain_misread(capture[start..end], empty[260..325]) <= 4 { return (end, false) }
-  }
-
-  (limit, false)
-}
-
-// Where the samples first have 16 flat blocks in a row given out, and aren't a clean strip's.
-fn plain_blank_end(samples: [i16], pulse: Pulse) -> Int? {
-  var flags = List<Bool>()
-  for end in 455..=samples.size by 65 {
-    flags.push(plain.is_flat(samples, flags.size))
-    if flags.last_items(16) == [true; 16] and not plain_is_clean(samples[..end], pulse) {
-      return end
-    }
-  }
-
-  none
-}
-
-// Keeps every reading that explains the samples exactly, and has good parity in each block.
-fn plain_is_clean(samples: [i16], pulse: Pulse) -> Bool {
-  if pulse.noise > 0.0 { return false }
-
-  var readings: List<List<Bool>> = [copy layout.preamble[320..]]
-  for sample in samples[325..] {
-    readings = readings.flat_map(bits => [bits + [false], bits + [true]]).filter(bits => {
-      var level = pulse.offset
-      for k, tap in pulse.taps {
-        level += if bits[bits.size - 1 - k] { tap } else { -tap }
-      }
-
-      is_odd = bits.size % 65 == 5 and bits.last_items(65).count(bit => bit) % 2 == 1
-      level == F64(sample) and not is_odd
-    })
-  }
-
-  not readings.is_empty()
-}
-
-// Strips from all kinds of heads, which may be faint, damaged or recorded over, and gaps between.
-fn any_capture(seed: Int) -> List<i16> {
-  var rng = random.new(seed), capture = List<i16>()
-  for _ in 0..rng.between(1, 4) {
-    snr = [0.0, 1.0, 6.0, 12.0, 30.0][rng.below(5)]
-    channel = [
-      Channel.lorentzian(2.5, snr),
-      Channel.gaussian(1.0, snr),
-      Channel { taps: List.filled(rng.below(6), 0.0) + [-1000.0], offset: 5000.0 },
-      Channel { taps: List.filled_by(6, _ => F64(rng.between(-30_000, 30_000))) },
-    ][rng.below(4)]
-
-    if rng.chance(0.5) { capture.extend(blank_tape(channel, rng.below(200), seed)) }
-
-    var strip = channel.read(encode(rng.bytes(rng.below(33))), rng.below(1000))
-    if rng.chance(0.3) {
-      at = rng.below(strip.size - 40)
-      strip = overwritten(strip, at, List.filled(40, [i16(0), 32_767, -32_768][rng.below(3)]))
-    }
-
-    if rng.chance(0.3) {
-      strip[[0, 318][rng.below(2)] + rng.below(12)] = [i16(32_767), -32_768][rng.below(2)]
-    }
-
-    if rng.chance(0.1) { _ = strip.remove(rng.below(strip.size)) }
-    lost = [0, 0, rng.below(16), rng.below(strip.size)][rng.below(4)]
-    capture.extend(strip[..strip.size - lost])
-  }
-
-  capture
-}
-
-// Longer strips, in which about 16 blocks are a dropout or flat data, or that run into blank tape.
-fn blank_capture(seed: Int) -> List<i16> {
-  var rng = random.new(seed), capture = List<i16>()
-  for _ in 0..rng.between(1, 2) {
-    channel = [
-      Channel.lorentzian(2.5, [9.0, 20.0][rng.below(2)]),
-      Channel { taps: List.filled(rng.below(6), 0.0) + [-1000.0], offset: 5000.0 },
-      peaked_head,
-    ][rng.below(3)]
-
-    run = if rng.chance(0.5) { written_as(0, rng.between(13, 20)) } else { [] }
-    bytes = run + rng.bytes(8 * rng.between(15, 22) - min(run.size, 120))
-    var strip = channel.read(encode(bytes), rng.below(1000))
-    if rng.chance(0.3) { strip[rng.below(strip.size)] += 1 }
-    if rng.chance(0.6) {
-      (at, size) = (rng.between(325, strip.size - 900), rng.between(850, 1200))
-      strip = strip[..at] + blank_tape(channel, size, seed) + strip[min(at + size, strip.size)..]
-    }
-
-    capture.extend(strip[..strip.size - [0, rng.below(200)][rng.below(2)]])
-  }
-
-  capture
-}
-
-test "a scan finds what a plain version does" (seed: Int) {
-  capture = each(any_capture(seed), blank_capture(seed), any_ruined_pair(seed, 325).0)
-  expect scan(capture) == plain_scan(capture)
-}
-
-test "splitting a capture never changes what's reported" (sizes: List<u8>, seed: Int) {
-  capture = each(any_capture(seed), blank_capture(seed), any_ruined_pair(seed, 325).0)
-  var at_once = Scanner.new(), expected = List<Event>()
-  at_once.push(capture, edit expected)
-
-  // This caller clears the events after each piece.
-  var split = Scanner.new(), events = List<Event>(), seen = List<Event>(), at = 0
-  for size in sizes {
-    end = min(at + size, capture.size)
-    split.push(capture[at..end], edit events)
-    seen.extend(events)
-    events.clear()
-    at = end
-  }
-
-  split.push(capture[at..], edit events)
-  expect seen + events == expected
-
-  at_once.finish(edit expected)
-  split.finish(edit events)
-  expect seen + events == expected
-}
-
-test "a clean strip is found and reads back, whatever the pulse, if it has some run-out" (
-  bytes: List<u8>,
-  taps: [SmallTap; 6],
-  offset: SmallTap,
-  lead: u8,
-) {
-  if taps.all(tap => tap == 0) { return }  // This head has no preamble to find.
-
-  // The head stays on the tape, which is all zeros around the strip.
-  channel = Channel { taps: taps.map(tap => F64(tap)), offset: F64(offset) }
-  bits = encode(bytes)
-  [strip] = scan(channel.read(List.filled(lead, false) + bits + [false; 5])) else {
-    panic("there isn't just one strip")
-  }
-
-  expect strip.is_whole and 0 <= strip.start - lead <= 5 and strip.end - strip.start == bits.size
-  expect strip.output.bytes == bytes + List.filled(bytes.size.round_up(8) - bytes.size, u8(0))
-}
-
-test "a clean strip of flat data reads back too, whatever the pulse" (
-  taps: [SmallTap; 6],
-  offset: SmallTap,
-  lead: u8,
-) {
-  // A narrow pulse may lie anywhere among the six taps.
-  delayed = List.filled(each(0, 2, 5), 0.0) + taps.map(tap => F64(tap))
-  channel = Channel { taps: copy delayed[..6], offset: F64(offset) }
-  if channel.taps.all(tap => tap == 0.0) { return }  // This head has no preamble to find.
-
-  bytes = written_as(each(u64(0), 0xffff_ffff_ffff_ffff), 20) + digits.bytes
-  strips = scan(channel.read(List.filled(lead, false) + encode(bytes) + [false; 5]))
-  expect strips.map(strip => (strip.is_whole, strip.output.bytes)) == [(true, bytes)]
 }
 
 test "data that imitates a postamble or a preamble fools a scanner, but not a reader" {

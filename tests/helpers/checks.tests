@@ -1,6 +1,6 @@
 // The checks that several files of tests make.
 
-import smear { Output, Reader, decode }
+import smear { Output, Pulse, Reader, decode }
 
 // Only a type that owns no memory and borrows none can be passed here.
 pub fn has_fixed_size<T: Plain>(_value: T) -> Bool { true }
@@ -33,4 +33,19 @@ pub fn decode_both_ways(samples: [i16]) -> Output {
 
   reader.finish()
   output
+}
+
+// What a new reader gives for these samples, whether or not they're a whole strip.
+pub fn read_anew(samples: [i16]) -> Output {
+  var reader = Reader.new(), output = Output {}
+  reader.push(samples, edit output)
+  output
+}
+
+// The pulse that a reader learns from the 325 samples at `start`, if it accepts them.
+pub fn pulse_at(capture: [i16], start: Int) -> Pulse? {
+  if start + 325 > capture.size { return none }
+  var reader = Reader.new(), output = Output {}
+  reader.push(capture[start..start + 325], edit output) catch _ { return none }
+  reader.pulse()
 }
