@@ -66,3 +66,10 @@ pub fn roughened(take samples: List<i16>, amount: i16) -> List<i16> {
 
   samples
 }
+
+// The digits through the plain head, with the samples from 660 to `last` negated, and then silence.
+pub fn with_misread_postamble(last: Int) -> List<i16> {
+  var samples = plain_head.read(encode(digits))
+  for n in 660..=last { samples[n] = -samples[n] }
+  samples + silence(200)
+}
