@@ -24,14 +24,14 @@ test "a strip with no noise stays clean" {
   expect clean_frames(each(peaked_head, fractional_head).read(unfinished_bits())) == 3
 }
 
-test "a sample that's off by one ends that for good, wherever it is" {
+test "a strip is never clean again after a sample that's off by one, wherever it is" {
   var samples = peaked_head.read(unfinished_bits())
   at = each(5..520)
   samples[at] += each(i16(-1), 1)
   expect clean_frames(samples) == max(at - 325, 0) / 65
 }
 
-test "so does a block with bad parity, though the pulse explains its samples" {
+test "a strip is never clean again after bad parity, though the pulse explains its samples" {
   var bits = unfinished_bits()
   at = each(325..520)
   bits[at] = not bits[at]

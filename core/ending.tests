@@ -1,18 +1,18 @@
-test "ten of the postamble's first 60 bits may be misread, and no more" {
+test "a reader lets ten of the postamble's first 60 bits be misread, and no more" {
   (count, start) = (each(10, 11), each(0, 49))
   misread = ((u64(1) << count) - 1) << start
   unseen = each(u64(0), u64(0xf) << 60)
   expect reads_as_postamble(postamble.payload ^ misread ^ unseen) == (count == 10)
 }
 
-test "a scanner lets four of them be misread, and no more" {
+test "a scanner lets four of the postamble's first 60 bits be misread, and no more" {
   (count, start) = (each(4, 5), each(0, 55))
   wrong = ((u64(1) << count) - 1) << start
   unseen = each(u64(0), u64(0xf) << 60)
   expect clearly_reads_as_postamble(postamble.payload ^ wrong ^ unseen) == (count == 4)
 }
 
-test "the same goes for the first 60 of the preamble's last 65 bits" {
+test "a scanner lets four of the first 60 bits of a preamble's end be misread, and no more" {
   (count, start) = (each(4, 5), each(0, 55))
   wrong = ((u64(1) << count) - 1) << start
   unseen = each(u64(0), u64(0xf) << 60)
@@ -35,7 +35,7 @@ test "the postamble may leave three times the preamble's noise power, and no mor
   expect fits_postamble([100, 0, 0, 0, 0, -40], 10.0, samples) == (beyond == 0)
 }
 
-test "its error must also be less than half of the samples' variance about their own mean" {
+test "the postamble must leave less than half of the samples' variance about their own mean" {
   var samples: [Sample; block_bits] = [512; block_bits]
   for n in 5..65 {
     samples[n] = if postamble.bit(n) { 175 } else { -25 }

@@ -114,7 +114,7 @@ test "a dropout in the preamble makes every position doubtful" {
     == Output { bytes: copy digits.bytes, doubtful: whole_blocks(0, 4) }
 }
 
-test "that takes 64 samples with less than an eighth of the preamble's variance" {
+test "a preamble has a dropout once 64 of its samples have less than an eighth of its variance" {
   (size, doubtful) = each((57, List<Int>()), (58, whole_blocks(0, 4)))
   expect decode_both_ways(overwritten(plain_head.read(encode(digits)), 100, silence(size)))
     == Output { bytes: copy digits.bytes, doubtful }

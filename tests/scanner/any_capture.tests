@@ -138,7 +138,7 @@ test "a clean strip is found and reads back, whatever the pulse, if it has some 
   expect strip.output.bytes == bytes + List.filled(bytes.size.round_up(8) - bytes.size, u8(0))
 }
 
-test "a clean strip of flat data reads back too, whatever the pulse" (
+test "a clean strip of flat data is found and reads back, whatever the pulse" (
   taps: [SmallTap; 6],
   offset: SmallTap,
   lead: u8,

@@ -39,7 +39,7 @@ test "a sound block sets the count of flat ones back to zero" {
     == [damaged(whole(0, 2990), capture, 320, whole_blocks(2, 16) + whole_blocks(18, 32))]
 }
 
-test "a block that only fits badly doesn't count as flat, and sets the count back too" {
+test "a block that only fits badly isn't flat, and sets the count of flat ones back to zero" {
   var capture = overwritten(strip_c(), 485, alternating(1955, 20_000))
   expect scan_both_ways(capture) == [damaged(whole(0, 2990), capture, 320, whole_blocks(2, 32))]
 

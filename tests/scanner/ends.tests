@@ -60,7 +60,7 @@ test "a strip is cut short by the end of a preamble that the search missed" {
   expect decode_both_ways(capture).bytes.size == 128
 }
 
-test "four bits of that preamble's end may be misread, and no more" {
+test "a missed preamble's end cuts a strip short with four bits misread, and not with five" {
   (last, end, is_whole, size) = each((983, 1040, false, 80), (984, 1430, true, 128))
   var capture = ruined_pair(plain_head)
   for n in 980..=last { capture[n] = -capture[n] }
@@ -85,7 +85,7 @@ test "data that imitates a postamble or a preamble fools a scanner, but not a re
     == [(0, 335), (325, 715)]
 }
 
-test "so does data that imitates just the end of a preamble, even on a clean strip" {
+test "data that imitates just the end of a preamble fools a scanner, even on a clean strip" {
   payload = List.filled_by(64, at => u64(layout.preamble[260 + at]) << at).sum()
   var bytes = copy digits.bytes[..8]
   bytes.put_le64(layout.scramble(payload, 1))

@@ -36,14 +36,14 @@ test "a spike near either end of the preamble doesn't move the start" {
   expect scan_both_ways(capture) == [Strip { ..whole(1000, 1715, digits), pulse }]
 }
 
-test "nor does a spike at any other of its samples" {
+test "a spike at any sample of the preamble changes neither the start nor the bytes" {
   var capture = silence(1000) + strip_a() + silence(500)
   capture[1000 + each(0..325)] = each(i16(-32_768), 32_767)
   expect scan_both_ways(capture).map(strip => (strip.start, strip.output.bytes))
     == [(1000, copy digits.bytes)]
 }
 
-// These are the samples that some of the six starts learn from, and others don't.
+// The spike is in a sample that some of the six starts learn from, and others don't.
 test "no start wins by leaving a spike out, if a reader gets the strip right" (seed: Int) {
   channel = each(Channel.lorentzian(2.5, 25.0), Channel.gaussian(1.0, 25.0))
   bytes = random_bytes(40, seed)
