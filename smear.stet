@@ -61,11 +61,11 @@ Problem is Shown {
   }
 }
 
-type Stage = training(Preamble) | reading(Detector) | refused
+type Stage = gathering(Preamble) | reading(Detector) | refused
 
-// Training ends as soon as it has the whole preamble.
+// Gathering ends as soon as it has the whole preamble.
 fn Stage.is_sound(self) -> Bool {
-  not (self is :training(seen) and seen.training.is_complete())
+  not (self is :gathering(preamble) and preamble.is_complete())
 }
 
 // Reads one strip, a piece at a time. It's made of fixed arrays, and holds nothing on the heap.
@@ -77,7 +77,7 @@ spec fn Reader.taken(self) -> Int { @stage.frames() * block_bits + @filled }
 
 spec fn Stage.frames(self) -> Int {
   match self {
-    :training(seen) => seen.training.frames
+    :gathering(preamble) => preamble.training.frames
     :reading(detector) => layout.preamble_frames + detector.frames
     :refused => layout.preamble_frames
   }
@@ -89,7 +89,7 @@ spec fn bytes_due(samples: Int) -> Int { 8 * (max(samples - 325 - 65, 0) / 65) }
 pub fn Reader.new() -> Reader {
   claim result.taken() == 0
 
-  Reader { frame: [0; block_bits], filled: 0, stage: :training(Preamble.new()) }
+  Reader { frame: [0; block_bits], filled: 0, stage: :gathering(Preamble.new()) }
 }
 
 // Takes the strip's next samples, and adds the blocks that are now due to `output`. If the preamble
@@ -151,11 +151,11 @@ fn Stage.add(edit self, frame: Frame, edit output: Output) {
 
   if edit self is :reading(detector) {
     detector.add(frame, edit output)
-  } else if edit self is :training(seen) {
-    seen.add(frame)
-    if seen.training.is_complete() {
-      self = if seen.training.found_preamble() {
-        :reading(Detector.new(seen.training, seen.samples()))
+  } else if edit self is :gathering(preamble) {
+    preamble.add(frame)
+    if preamble.is_complete() {
+      self = if preamble.training.found_preamble() {
+        :reading(Detector.new(preamble))
       } else {
         :refused
       }
@@ -172,7 +172,7 @@ pub fn Reader.finish(self) fails Problem {
   }
 
   match @stage {
-    :training(_) => fail :cut_short
+    :gathering(_) => fail :cut_short
     :reading(detector) => if @filled > 0 or not detector.is_at_end() { fail :cut_short }
     :refused => fail :no_preamble
   }

@@ -5,6 +5,7 @@ part proofs/stretches
 
 import ./costs { window_size }
 import ./layout { block_bits }
+import ./preamble { Preamble }
 import ./pulse { Frame, Scale, Training, training_size }
 
 // A block fits badly if its mean squared error is more than this many times the preamble's noise
@@ -149,14 +150,14 @@ pub spec fn has_dropout(training: Training) -> Bool {
   }
 }
 
-// A training only keeps sums, so this needs the samples that they're over.
-pub fn finds_dropout(training: Training, samples: [i16]) -> Bool {
-  proved require samples.size == training_size and samples == training.samples()
-  claim result == has_dropout(training)
+pub fn finds_dropout(preamble: Preamble) -> Bool {
+  proved require preamble.is_complete()
+  claim result == has_dropout(preamble.training)
 
   // There are exactly five dropouts' worth of samples, so nothing is rounded.
-  flat_divisor * (training_size / dropout_size).pow(2) * least_spread(samples, dropout_size)
-    < training.variance()
+  flat_divisor * (training_size / dropout_size).pow(2)
+      * least_spread(preamble.samples(), dropout_size)
+    < preamble.training.variance()
 }
 
 // The least variance of any `size` samples in a row, multiplied by the square of `size`.

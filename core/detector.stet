@@ -6,7 +6,8 @@ import ./damage { Flatness }
 import ./ending
 import ./layout { Block, block_bits, memory, payload_bits }
 import ./model
-import ./pulse { Frame, Pulse, Sample, Scale, Tap, Training, tap_count, training_size }
+import ./preamble { Preamble }
+import ./pulse { Frame, Pulse, Sample, Scale, Tap, tap_count }
 import ./repair
 import ./trellis { State, Trellis }
 
@@ -71,16 +72,17 @@ spec fn Detector.is_best_at(self, window: Window, number: Int) -> Bool {
     }
 }
 
-// Starts after a preamble. `samples` are those that the training learned from.
-pub fn Detector.new(training: Training, samples: [i16]) -> Detector {
-  proved require samples.size == training_size and samples == training.samples()
-  claim result.has_dropout == damage.has_dropout(training)
-  claim result.frames == 0 and result.before == 0 and result.scale == training.scale()
-  claim result.flatness.variance == training.variance()
+// Starts after a preamble.
+pub fn Detector.new(preamble: Preamble) -> Detector {
+  proved require preamble.is_complete()
+  claim result.has_dropout == damage.has_dropout(preamble.training)
+  claim result.frames == 0 and result.before == 0 and result.scale == preamble.training.scale()
+  claim result.flatness.variance == preamble.training.variance()
   claim every error: Int {
-    (error > result.max_error) == damage.fits_badly(error, training, result.scale)
+    (error > result.max_error) == damage.fits_badly(error, preamble.training, result.scale)
   }
 
+  training = preamble.training
   scale = training.scale()
   Detector {
     pulse: training.pulse(),
@@ -88,7 +90,7 @@ pub fn Detector.new(training: Training, samples: [i16]) -> Detector {
     trellis: Trellis.new(scale.taps),
     max_error: damage.max_error(training, scale),
     flatness: Flatness.new(training.variance()),
-    has_dropout: damage.finds_dropout(training, samples),
+    has_dropout: damage.finds_dropout(preamble),
   }
 }
 

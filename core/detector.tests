@@ -2,7 +2,7 @@ import random
 import ./plain
 import ./writer { Writer }
 import ../simulation { Channel }
-import /tests/helpers/frames { frames_of, training_of }
+import /tests/helpers/frames { frames_of, preamble_of }
 
 // A detector that has read a noisy strip's preamble, and the frames that follow it.
 fn noisy_strip(blocks: Size) -> (Detector, List<Frame>) {
@@ -10,7 +10,7 @@ fn noisy_strip(blocks: Size) -> (Detector, List<Frame>) {
   var strip = Writer.start(edit written)
   strip.write(rng.bytes(8 * blocks), edit written)
   samples = Channel.lorentzian(2.5, 7.0).read(written)
-  (Detector.new(training_of(samples), samples[5..325]), frames_of(samples[325..]))
+  (Detector.new(preamble_of(samples)), frames_of(samples[325..]))
 }
 
 // The bits that went out, as they lie on the strip, after the preamble's last five.
@@ -110,7 +110,7 @@ test "just the damaged blocks are wholly doubtful, and nothing else changes" (se
   frames = frames_of(samples)
 
   // The second detector never finds any damage.
-  var detector = Detector.new(training_of(samples), samples[5..325])
+  var detector = Detector.new(preamble_of(samples))
   var output = Output {}
   var expected = Output {}
   var blind = Detector {
@@ -150,7 +150,7 @@ test "flat blocks in a row are counted as they come out" (seed: Int) {
   samples = damaged_strip(seed)
   frames = frames_of(samples)
 
-  var detector = Detector.new(training_of(samples), samples[5..325]), output = Output {}
+  var detector = Detector.new(preamble_of(samples)), output = Output {}
   for blocks, frame in frames[layout.preamble_frames..] {
     detector.add(frame, edit output)
     flags = List.filled_by(blocks, block => plain.is_flat(samples, block))

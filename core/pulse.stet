@@ -152,22 +152,9 @@ pub fn Training.pulse(self) -> Pulse {
   }
 }
 
-// The squared error that the pulse and offset leave on the samples that they were learned from,
-// apart from `head` at the start and `tail` at the end. It's multiplied by the square of
-// `training_size`.
-pub fn Training.inner_error(self, samples: [i16], head: Size, tail: Size) -> Int {
-  proved require samples.size == training_size and samples == @samples()
-  require head <= memory, tail <= memory
-
-  // The noise gives the error of them all, so only those that are left out have to be measured.
-  var error = training_size * @noise()
-  for n in 0..head { error -= @squared_miss(samples[n], memory + n) }
-  for n in training_size - tail..training_size { error -= @squared_miss(samples[n], memory + n) }
-  error
-}
-
-// The same, for the one sample at this place in the preamble.
-fn Training.squared_miss(self, sample: i16, at: Int) -> Int {
+// The squared error that the pulse and offset leave on a sample at this place in the preamble. It's
+// multiplied by the square of `training_size`.
+pub fn Training.squared_miss(self, sample: i16, at: Int) -> Int {
   require memory <= at < preamble_bits
   claim 0 <= result <= 1 << 53  // So a few of them can't overflow.
 

@@ -88,15 +88,6 @@ test "sliding is exact for the loudest samples" {
   expect slides_exactly(loudest + loudest)
 }
 
-test "the inner error is the sum over the samples that are left, whatever they are" (seed: Int) {
-  channel = each(Channel.lorentzian(2.5, 10.0), Channel { taps: [], noise: 1e6 })
-  samples = channel.read(layout.preamble, seed)
-  (training, tail) = (training_of(samples), each(0..=5))
-  var error = 0
-  for at in 10 - tail..325 - tail { error += training.squared_miss(samples[at], at) }
-  expect training.inner_error(samples[5..], 5 - tail, tail) == error
-}
-
 fn level_in_preamble(taps: Taps, at: Int) -> Int {
   var level = 0
   for k, tap in taps {

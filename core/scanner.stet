@@ -7,8 +7,8 @@ part proofs/events, proofs/pieces
 
 import ./clean { Cleanness }
 import ./detector { Detector, Output }
-import ./layout { block_bits, memory, preamble_bits }
-import ./pulse { Frame, Pulse, training_size }
+import ./layout { block_bits, preamble_bits }
+import ./pulse { Frame, Pulse }
 import ./recent { Recent }
 import ./search { Search }
 
@@ -21,9 +21,6 @@ const lag = delay - block_bits
 
 // A strip may run this far into the next, since either's start may have been found a little off.
 const overlap = 10
-
-// As a strip is opened, the samples that it learned from lie this far into the recent ones.
-const learned_from = recent.size - lag - overlap + memory
 
 // This many flat blocks in a row are taken for blank tape.
 const blank_blocks = 16
@@ -170,10 +167,10 @@ fn State.read(edit self, edit events: List<Event>) {
   claim ends_lie(events, old events.size, @position(), @position())
 
   // A strip learns from the 325 samples at its own start, and a reader would accept them.
-  claim every Detector.new(training, _) returned _ {
-    training.found_preamble()
+  claim every Detector.new(preamble) returned _ {
+    preamble.training.found_preamble()
       and @strip is some(strip)
-      and search.is_trained_at(training, @recent.capture(), strip.start)
+      and search.is_trained_at(preamble.training, @recent.capture(), strip.start)
   }
 
   // Even the frame that ends a strip is the one that reading has just passed.
@@ -211,9 +208,13 @@ fn State.read(edit self, edit events: List<Event>) {
   // By now the search has tried all of this start's rivals, and hasn't yet resumed.
   if @search.best is some(winner) and winner.start + overlap == position {
     @end_strip(is_whole: false, edit events)
-    detector = Detector.new(winner.training, @recent.samples()[learned_from..][..training_size])
+    detector = Detector.new(winner.preamble)
     events.push(:start(Start { at: winner.start, pulse: detector.pulse }))
-    @strip = OpenStrip { start: winner.start, detector, cleanness: Cleanness.new(winner.training) }
+    @strip = OpenStrip {
+      start: winner.start,
+      detector,
+      cleanness: Cleanness.new(winner.preamble.training),
+    }
   }
 }
 

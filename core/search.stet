@@ -1,6 +1,7 @@
 // Tries each sample of a capture as the start of a strip.
 
 import ./layout { block_bits, memory, preamble_bits }
+import ./preamble { Preamble }
 import ./pulse { Training, training_size }
 import ./recent { Recent, lie_at }
 
@@ -11,9 +12,9 @@ const rivals = memory
 // The search resumes this far after a winner.
 const pause = block_bits
 
-// A start that a reader would accept, and what it would learn there. `error` is what that leaves on
+// A start that a reader would accept, and the preamble there. `error` is what its pulse leaves on
 // the samples that all of its rivals learn from too, so that none can win by leaving a spike out.
-pub data Candidate { start: Size, training: Training, error: Int }
+pub data Candidate { start: Size, preamble: Preamble, error: Int }
 
 pub type Search {
   // How many samples have been seen, and the training on the latest.
@@ -36,8 +37,8 @@ pub spec fn Search.has_followed(self, capture: [i16]) -> Bool {
   is_trained_at(@training, capture, @seen - 325)
     and if @best is some(best) {
       best.start + 325 <= @seen
-        and is_trained_at(best.training, capture, best.start)
-        and best.training.found_preamble()
+        and is_trained_at(best.preamble.training, capture, best.start)
+        and best.preamble.training.found_preamble()
     }
 }
 
@@ -62,7 +63,8 @@ pub fn Search.add(edit self, latest: Recent) {
   late = start - @first
   if late > rivals { return }
 
-  error = @training.inner_error(latest.samples().last_items(training_size), rivals - late, late)
+  preamble = Preamble.of(@training, latest.samples().last_items(preamble_bits))
+  error = preamble.inner_error(rivals - late, late)
   if is_rival and @best is some(best) and error > best.error { return }
-  @best = Candidate { start, training: @training, error }
+  @best = Candidate { start, preamble, error }
 }

@@ -1,5 +1,6 @@
 // Cuts samples into frames and trains on them, for tests that drive the parts of a reader by hand.
 
+import /core/preamble { Preamble }
 import /core/pulse { Frame, Training }
 
 pub fn frame_of(samples: [i16]) -> Frame {
@@ -10,9 +11,11 @@ pub fn frame_of(samples: [i16]) -> Frame {
 
 pub fn frames_of(samples: [i16]) -> List<Frame> { samples.chunks(65).map(frame_of) }
 
-// What a reader learns from the first 325 of these samples.
-pub fn training_of(strip: [i16]) -> Training {
-  var training = Training.new()
-  for frame in frames_of(strip[..325]) { training.add(frame) }
-  training
+// The first 325 of these samples, gathered as a reader would.
+pub fn preamble_of(strip: [i16]) -> Preamble {
+  var preamble = Preamble.new()
+  for frame in frames_of(strip[..325]) { preamble.add(frame) }
+  preamble
 }
+
+pub fn training_of(strip: [i16]) -> Training { preamble_of(strip).training }
