@@ -173,7 +173,9 @@ pub fn Reader.finish(self) fails Problem {
 
   match @stage {
     :gathering(_) => fail :cut_short
-    :reading(detector) => if @filled > 0 or not detector.is_at_end() { fail :cut_short }
+    :reading(detector) => if @filled > 0 or not detector.is_postamble_for_reader() {
+      fail :cut_short
+    }
     :refused => fail :no_preamble
   }
 }

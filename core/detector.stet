@@ -3,7 +3,7 @@
 import masks
 import ./costs { Window, window_size }
 import ./damage { Flatness }
-import ./ending
+import ./ending { Landmark }
 import ./layout { Block, block_bits, memory, payload_bits }
 import ./model
 import ./preamble { Preamble }
@@ -136,24 +136,18 @@ pub fn Detector.add(edit self, frame: Frame, edit output: Output) {
   @frames += 1
 }
 
-// Whether the latest frame is the postamble, so that every block has come out.
-pub fn Detector.is_at_end(self) -> Bool {
+// Whether a reader may take the latest frame for the postamble, so that every block has come out.
+pub fn Detector.is_postamble_for_reader(self) -> Bool {
   // Whatever the preamble taught, silence is never the postamble.
   claim if @ends_in_silence() { not result }
 
-  if @frames == 0 or ending.is_silent(@held) { return false }
-  ending.reads_as_postamble(@trellis.latest_bits())
-    or ending.fits_postamble(@scale.taps, @pulse.noise * @scale.ratio(), @held)
+  noise = @pulse.noise * @scale.ratio()
+  @frames > 0 and ending.is_postamble_for_reader(@trellis.latest_bits(), @scale.taps, noise, @held)
 }
 
-// The same, by the stricter test that a scanner puts to every frame.
-pub fn Detector.is_clearly_at_end(self) -> Bool {
-  @frames > 0 and ending.clearly_reads_as_postamble(@trellis.latest_bits())
-}
-
-// Whether the latest frame is the last of another strip's preamble, by the same strict test.
-pub fn Detector.has_met_preamble(self) -> Bool {
-  @frames > 0 and ending.clearly_reads_as_preamble_end(@trellis.latest_bits())
+// The landmark that a scanner takes the latest frame for, if any.
+pub fn Detector.landmark_for_scanner(self) -> Landmark? {
+  if @frames == 0 { none } else { ending.landmark_for_scanner(@trellis.latest_bits()) }
 }
 
 // How many of the latest blocks to come out were flat, in a row.

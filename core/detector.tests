@@ -142,7 +142,8 @@ test "just the damaged blocks are wholly doubtful, and nothing else changes" (se
       for at in 0..64 { expected.doubtful.push(64 * block + at) }
     }
 
-    expect output == expected and detector.is_at_end() == blind.is_at_end()
+    expect output == expected
+    expect detector.is_postamble_for_reader() == blind.is_postamble_for_reader()
   }
 }
 

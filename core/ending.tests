@@ -2,14 +2,20 @@ test "a reader lets ten of the postamble's first 60 bits be misread, and no more
   (count, start) = (each(10, 11), each(0, 49))
   misread = ((u64(1) << count) - 1) << start
   unseen = each(u64(0), u64(0xf) << 60)
-  expect reads_as_postamble(postamble.payload ^ misread ^ unseen) == (count == 10)
+  bits = postamble.payload ^ misread ^ unseen
+
+  // These samples neither fit the postamble nor are silent, so only the bits can decide.
+  var samples: [Sample; block_bits] = [0; block_bits]
+  samples[64] = 512
+  expect is_postamble_for_reader(bits, [100, 0, 0, 0, 0, 0], 0.0, samples) == (count == 10)
 }
 
 test "a scanner lets four of the postamble's first 60 bits be misread, and no more" {
   (count, start) = (each(4, 5), each(0, 55))
   wrong = ((u64(1) << count) - 1) << start
   unseen = each(u64(0), u64(0xf) << 60)
-  expect clearly_reads_as_postamble(postamble.payload ^ wrong ^ unseen) == (count == 4)
+  expect landmark_for_scanner(postamble.payload ^ wrong ^ unseen)
+    == if count == 4 { :postamble } else { none }
 }
 
 test "a scanner lets four of the first 60 bits of a preamble's end be misread, and no more" {
@@ -17,8 +23,12 @@ test "a scanner lets four of the first 60 bits of a preamble's end be misread, a
   wrong = ((u64(1) << count) - 1) << start
   unseen = each(u64(0), u64(0xf) << 60)
   written = List.filled_by(64, at => u64(preamble[260 + at]) << at).sum()
-  expect clearly_reads_as_preamble_end(written ^ wrong ^ unseen) == (count == 4)
+  expect landmark_for_scanner(written ^ wrong ^ unseen)
+    == if count == 4 { :preamble_end } else { none }
 }
+
+// No bits are near to both landmarks, so it doesn't matter which is tried first.
+expect count_misread(preamble_end, postamble.payload) > 2 * max_misread_for_scanner
 
 test "the postamble may leave three times the preamble's noise power, and no more" {
   // The first five samples hold a spike, since they mustn't count.

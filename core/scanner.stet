@@ -84,7 +84,7 @@ spec fn State.is_reading_well(self) -> Bool {
       strip.start < @position()
         and strip.detector.frames == max(@position() - strip.start - 325, 0) / 65
         and not strip.is_blank()
-        and not strip.detector.has_met_preamble()
+        and strip.detector.landmark_for_scanner() != :preamble_end
         and recent.lie_at(strip.detector.samples(), @recent.capture(), strip.start + 325)
         and strip.cleanness.samples() == strip.detector.samples()
         and search.is_trained_at(strip.cleanness.training, @recent.capture(), strip.start)
@@ -183,7 +183,7 @@ fn State.read(edit self, edit events: List<Event>) {
   claim before State.end_strip(state, is_whole, _) {
     if state.strip is some(strip) and not is_whole {
       strip.is_blank()
-        or strip.detector.has_met_preamble()
+        or strip.detector.landmark_for_scanner() == :preamble_end
         or (state.search.best is some(next) and next.start + 10 == state.position())
     }
   }
@@ -199,9 +199,9 @@ fn State.read(edit self, edit events: List<Event>) {
 
     // A preamble that's too damaged for the search still ends this strip, or the next strip's
     // postamble would pass for its own.
-    is_whole = strip.detector.is_clearly_at_end()
-    if is_whole or strip.detector.has_met_preamble() or strip.has_gone_blank() {
-      @end_strip(is_whole, edit events)
+    landmark = strip.detector.landmark_for_scanner()
+    if landmark is not none or strip.has_gone_blank() {
+      @end_strip(is_whole: landmark == :postamble, edit events)
     }
   }
 
