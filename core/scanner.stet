@@ -10,7 +10,7 @@ import ./detector { Detector, Output }
 import ./layout { block_bits, preamble_bits }
 import ./pulse { Frame, Pulse }
 import ./recent { Recent }
-import ./search { Search }
+import ./search { Candidate, Search }
 
 // A block comes out this many samples after the sample of its parity bit.
 pub const delay = recent.size
@@ -35,11 +35,43 @@ pub data End { at: Int, is_whole: Bool }
 // patch count from its strip's first block.
 pub type Event = start(Start) | block(Output) | end(End)
 
+// Each way that a strip can end. Only its postamble leaves it whole.
+type EndCause = postamble | missed_preamble | blank_tape | next_strip | capture_end
+
 // The strip that's being read.
 type OpenStrip { start: Size, detector: Detector, cleanness: Cleanness }
 
+fn OpenStrip.new(winner: Candidate) -> OpenStrip {
+  proved require winner.preamble.is_complete()
+
+  OpenStrip {
+    start: winner.start,
+    detector: Detector.new(winner.preamble),
+    cleanness: Cleanness.new(winner.preamble.training),
+  }
+}
+
 fn OpenStrip.next_frame_end(self) -> Int {
   @start + preamble_bits + (@detector.frames + 1) * block_bits
+}
+
+// Takes the strip's next frame, and reports the block that it lets out.
+fn OpenStrip.add(edit self, frame: Frame, edit events: List<Event>) {
+  var block = Output {}
+  @detector.add(frame, edit block)
+  @cleanness.add(frame)
+  if not block.bytes.is_empty() { events.push(:block(block)) }
+}
+
+// Why the strip ends with its latest frame, if it does.
+fn OpenStrip.end_cause(self) -> EndCause? {
+  match @detector.landmark_for_scanner() {
+    some(:postamble) => :postamble
+    // A preamble that's too damaged for the search still ends this strip, or the next strip's
+    // postamble would pass for its own.
+    some(:preamble_end) => :missed_preamble
+    none => if @has_gone_blank() { :blank_tape } else { none }
+  }
 }
 
 // Data that's written as long runs is flat too, and a clean strip has to read back whatever it
@@ -144,7 +176,7 @@ pub fn Scanner.finish(take self, edit events: List<Event>) {
     proof leads_on((old @state).place(), old events, middle, during, events, state.place())
   }
 
-  state.end_strip(is_whole: false, edit events)
+  state.end_strip(:capture_end, edit events)
 }
 
 fn State.add(edit self, sample: i16, edit events: List<Event>) {
@@ -166,6 +198,45 @@ fn State.read(edit self, edit events: List<Event>) {
   claim leads((old self).place(), old events, events, @place())
   claim ends_lie(events, old events.size, @position(), @position())
 
+  // Fewer than 16 flat blocks in a row never cut a strip short. Only the next strip can then, by
+  // its start or by the end of its preamble.
+  claim before State.end_strip(state, cause, _) {
+    if state.strip is some(strip) and cause != :postamble {
+      strip.is_blank()
+        or strip.detector.landmark_for_scanner() == :preamble_end
+        or (state.search.best is some(next) and next.start + 10 == state.position())
+    }
+  }
+
+  // The frame goes first, so that a strip can end whole just where the next would cut it short.
+  @taken += 1
+  @read_frame_if_due(edit events)
+  @start_strip_if_due(edit events)
+}
+
+// If reading has just passed a frame of the open strip, reads it, which may end the strip.
+fn State.read_frame_if_due(edit self, edit events: List<Event>) {
+  proved require @recent.capture().size == @taken
+
+  // Even the frame that ends a strip is the one that reading has just passed.
+  claim every Detector.add(_, frame, _) returned _ {
+    recent.lie_at(frame, @recent.capture(), @position() - 65)
+  }
+
+  position = @position()
+  if edit @strip is some(strip) and strip.next_frame_end() == position {
+    var frame: Frame = [0; block_bits]
+    frame.copy_from(@recent.samples()[..block_bits])
+    strip.add(frame, edit events)
+    if strip.end_cause() is some(cause) { @end_strip(cause, edit events) }
+  }
+}
+
+// If reading is `overlap` samples into the search's winner, starts that strip in place of any
+// other. By then the search has tried all of the winner's rivals, and hasn't yet resumed.
+fn State.start_strip_if_due(edit self, edit events: List<Event>) {
+  proved require @search.has_followed(@recent.capture())
+
   // A strip learns from the 325 samples at its own start, and a reader would accept them.
   claim every Detector.new(preamble) returned _ {
     preamble.training.found_preamble()
@@ -173,53 +244,19 @@ fn State.read(edit self, edit events: List<Event>) {
       and search.is_trained_at(preamble.training, @recent.capture(), strip.start)
   }
 
-  // Even the frame that ends a strip is the one that reading has just passed.
-  claim every Detector.add(_, frame, _) returned _ {
-    recent.lie_at(frame, @recent.capture(), @position() - 65)
-  }
-
-  // Fewer than 16 flat blocks in a row never cut a strip short. Only the next strip can then, by
-  // its start or by the end of its preamble.
-  claim before State.end_strip(state, is_whole, _) {
-    if state.strip is some(strip) and not is_whole {
-      strip.is_blank()
-        or strip.detector.landmark_for_scanner() == :preamble_end
-        or (state.search.best is some(next) and next.start + 10 == state.position())
-    }
-  }
-
-  @taken += 1
-  position = @position()
-  if edit @strip is some(strip) and strip.next_frame_end() == position {
-    var frame: Frame = [0; block_bits], block = Output {}
-    frame.copy_from(@recent.samples()[..block_bits])
-    strip.detector.add(frame, edit block)
-    strip.cleanness.add(frame)
-    if not block.bytes.is_empty() { events.push(:block(block)) }
-
-    // A preamble that's too damaged for the search still ends this strip, or the next strip's
-    // postamble would pass for its own.
-    landmark = strip.detector.landmark_for_scanner()
-    if landmark is not none or strip.has_gone_blank() {
-      @end_strip(is_whole: landmark == :postamble, edit events)
-    }
-  }
-
-  // By now the search has tried all of this start's rivals, and hasn't yet resumed.
-  if @search.best is some(winner) and winner.start + overlap == position {
-    @end_strip(is_whole: false, edit events)
-    detector = Detector.new(winner.preamble)
-    events.push(:start(Start { at: winner.start, pulse: detector.pulse }))
-    @strip = OpenStrip {
-      start: winner.start,
-      detector,
-      cleanness: Cleanness.new(winner.preamble.training),
-    }
+  if @search.best is some(winner) and winner.start + overlap == @position() {
+    next = OpenStrip.new(winner)
+    @end_strip(:next_strip, edit events)
+    events.push(:start(Start { at: next.start, pulse: next.detector.pulse }))
+    @strip = next
   }
 }
 
 // Ends the open strip where reading has got to, if there is one.
-fn State.end_strip(edit self, is_whole: Bool, edit events: List<Event>) {
-  if @strip is not none { events.push(:end(End { at: @position(), is_whole })) }
+fn State.end_strip(edit self, cause: EndCause, edit events: List<Event>) {
+  if @strip is not none {
+    events.push(:end(End { at: @position(), is_whole: cause == :postamble }))
+  }
+
   @strip = none
 }
