@@ -58,13 +58,23 @@ pub fn Search.add(edit self, latest: Recent) {
   start = Size.of(@seen - preamble_bits) else return
   if not @training.found_preamble() { return }
 
-  is_rival = @best is some(best) and start < best.start + pause
-  if not is_rival { @first = start }
-  late = start - @first
-  if late > rivals { return }
+  if @best is some(best) and start < best.start + pause {
+    // Until the search resumes, it only tries the rivals of the first acceptable start.
+    if start - @first > rivals { return }
+    rival = @candidate(start, latest)
+    if rival.error <= best.error { @best = rival }
+  } else {
+    @first = start
+    @best = @candidate(start, latest)
+  }
+}
+
+// Measures the latest start, which is `first` or one of its rivals.
+fn Search.candidate(self, start: Size, latest: Recent) -> Candidate {
+  proved require is_trained_at(@training, latest.capture(), latest.capture().size - preamble_bits)
+  require 0 <= start - @first <= rivals
 
   preamble = Preamble.of(@training, latest.samples().last_items(preamble_bits))
-  error = preamble.inner_error(rivals - late, late)
-  if is_rival and @best is some(best) and error > best.error { return }
-  @best = Candidate { start, preamble, error }
+  late = start - @first
+  Candidate { start, preamble, error: preamble.inner_error(rivals - late, late) }
 }
