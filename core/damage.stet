@@ -7,6 +7,7 @@ import ./costs { window_size }
 import ./layout { block_bits }
 import ./preamble { Preamble }
 import ./pulse { Frame, Scale, Training, training_size }
+import ./sums { squares_of, sums_slide, total_of }
 
 // A block fits badly if its mean squared error is more than this many times the preamble's noise
 // power, and also more than this part of its variance. Without the second limit, any error would be
@@ -40,9 +41,6 @@ const flat_divisor = 8
 
 // How far a stretch can reach beyond a frame that it has a sample in.
 const reach = stretch_size - 1
-
-spec fn total_of(samples: [i16]) -> Int { samples.sum(sample => Int(sample)) }
-spec fn squares_of(samples: [i16]) -> Int { samples.sum(sample => Int(sample) * sample) }
 
 // The variance of the `size` samples from `start` on, multiplied by the square of `size`.
 spec fn spread(samples: [i16], start: Int, size: Int) -> Int {
@@ -119,25 +117,16 @@ pub simd fn Flatness.add(edit self, frame: Frame) -> Bool {
     var seam: [i16; 2 * reach] = [0; 2 * reach]
     seam[..reach].copy_from(latest[block_bits - reach..])
     seam[reach..].copy_from(frame[..reach])
-    is_seam_flat = has_flat_stretch(seam, @variance)
+    is_seam_flat = has_flat_stretch(seam, stretch_size, @variance)
     proof stretches_are_shared(all, end - reach, seam, 0, @variance)
   }
 
   was_flat = @is_latest_flat or is_seam_flat
   if was_flat { @run += 1 } else { @run = 0 }
-  @is_latest_flat = is_seam_flat or has_flat_stretch(frame, @variance)
+  @is_latest_flat = is_seam_flat or has_flat_stretch(frame, stretch_size, @variance)
   @latest = frame
   @past = proof_only(all)
   was_flat
-}
-
-inline fn has_flat_stretch(samples: [i16], variance: Int) -> Bool {
-  require stretch_size <= samples.size <= block_bits
-  claim result == has_flat_start(samples, 0, samples.size, variance)
-
-  // The preamble has exactly ten stretches' worth of samples, so nothing is rounded.
-  flat_divisor * (training_size / stretch_size).pow(2) * least_spread(samples, stretch_size)
-    < variance
 }
 
 // In the preamble, this many samples in a row are a dropout if they vary as little as flat ones.
@@ -154,10 +143,16 @@ pub fn finds_dropout(preamble: Preamble) -> Bool {
   proved require preamble.is_complete()
   claim result == has_dropout(preamble.training)
 
-  // There are exactly five dropouts' worth of samples, so nothing is rounded.
-  flat_divisor * (training_size / dropout_size).pow(2)
-      * least_spread(preamble.samples(), dropout_size)
-    < preamble.training.variance()
+  has_flat_stretch(preamble.samples(), dropout_size, preamble.training.variance())
+}
+
+// Whether any `size` samples in a row vary little enough to be flat, for a preamble's variance.
+inline fn has_flat_stretch(samples: [i16], size: Int, variance: Int) -> Bool {
+  require size == stretch_size or size == dropout_size, size <= samples.size <= training_size
+  claim if size == stretch_size { result == has_flat_start(samples, 0, samples.size, variance) }
+
+  // Both sizes divide the preamble's, so nothing is rounded.
+  flat_divisor * (training_size / size).pow(2) * least_spread(samples, size) < variance
 }
 
 // The least variance of any `size` samples in a row, multiplied by the square of `size`.

@@ -4,6 +4,7 @@ part proofs/rounding, proofs/sliding
 
 import ./layout { block_bits, memory, preamble_bits, preamble_frames }
 import ./model
+import ./sums { squares_of, sums_slide, total_of }
 
 pub const tap_count = memory + 1
 
@@ -101,7 +102,8 @@ pub simd fn Training.slide(edit self, samples: [i16]) {
   proved require @samples() == samples[..training_size]
   claim @is_complete() and @samples() == samples[1..]
 
-  proof sums_slide(samples)
+  proof sums_slide(samples, 0, training_size)
+  proof correlations_slide(samples)
   proof sums_are_bounded(samples[1..])
   (leaving, entering) = (i32(samples[0]), i32(samples[training_size]))
   @total += entering - leaving

@@ -2,9 +2,6 @@
 
 part of pulse
 
-spec fn total_of(samples: [i16]) -> Int { samples.sum(sample => Int(sample)) }
-spec fn squares_of(samples: [i16]) -> Int { samples.sum(sample => Int(sample) * sample) }
-
 // The sample, or its negative if this bit of the preamble is a zero.
 spec fn signed(sample: Int, at: Int) -> Int {
   if 0 <= at < preamble_bits and layout.preamble[at] { sample } else { -sample }
@@ -34,14 +31,12 @@ proof fn sums_are_bounded(samples: [i16]) {
   if samples.size > 0 { sums_are_bounded(samples[..samples.size - 1]) }
 }
 
-proof fn sums_slide(samples: [i16]) {
+proof fn correlations_slide(samples: [i16]) {
   require samples.size == training_size + 1
 
   spec before = samples[..training_size]
   spec leaving = Int(samples[0])
   spec entering = Int(samples[training_size])
-  claim total_of(samples[1..]) == total_of(before) + entering - leaving
-  claim squares_of(samples[1..]) == squares_of(before) + entering * entering - leaving * leaving
   claim every k in 0..memory {
     correlation(samples[1..], k) == correlation(before, k + 1) + leaving - entering
   } by {

@@ -20,17 +20,6 @@ proof fn equal_samples_add_up(samples: [i16], value: Int) {
   if samples.size > 0 { equal_samples_add_up(samples[..samples.size - 1], value) }
 }
 
-proof fn sums_slide(samples: [i16], start: Int, size: Int) {
-  require size > 0, 0 <= start < samples.size - size
-
-  spec before = samples[start..start + size]
-  spec after = samples[start + 1..start + 1 + size]
-  spec leaving = Int(samples[start])
-  spec entering = Int(samples[start + size])
-  claim total_of(after) == total_of(before) + entering - leaving
-  claim squares_of(after) == squares_of(before) + entering * entering - leaving * leaving
-}
-
 // A piece of the samples has the same flat stretches as they do there.
 proof fn stretches_are_shared(all: [i16], at: Int, piece: [i16], first: Int, variance: Int) {
   require 0 <= at <= all.size - piece.size, piece == all[at..at + piece.size]
