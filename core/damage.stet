@@ -133,15 +133,15 @@ pub simd fn Flatness.add(edit self, frame: Frame) -> Bool {
 const dropout_size = 64
 
 // Whether the samples that a pulse is learned from have a dropout.
-pub spec fn has_dropout(training: Training) -> Bool {
+pub spec fn has_preamble_dropout(training: Training) -> Bool {
   any start in 0..320 - 64 + 1 {
     8 * 320 * 320 * spread(training.samples(), start, 64) < 64 * 64 * training.variance()
   }
 }
 
-pub fn finds_dropout(preamble: Preamble) -> Bool {
+pub fn finds_preamble_dropout(preamble: Preamble) -> Bool {
   proved require preamble.is_complete()
-  claim result == has_dropout(preamble.training)
+  claim result == has_preamble_dropout(preamble.training)
 
   has_flat_stretch(preamble.samples(), dropout_size, preamble.training.variance())
 }

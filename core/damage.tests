@@ -40,7 +40,7 @@ test "64 stuck samples are a dropout wherever the pulse is learned from them, an
   samples[start..start + size].fill(each(i16(0), 500))
   if start > 0 { samples[start - 1] = 5000 }
   if start + size < 325 { samples[start + size] = -5000 }
-  expect finds_dropout(preamble_of(samples)) == (size == 64 and start >= 5)
+  expect finds_preamble_dropout(preamble_of(samples)) == (size == 64 and start >= 5)
 }
 
 test "a dropout has less than an eighth of the preamble's variance, and not just that much" {
@@ -50,5 +50,5 @@ test "a dropout has less than an eighth of the preamble's variance, and not just
 
   beyond = each(i16(0), 1)
   samples[324] += beyond
-  expect finds_dropout(preamble_of(samples)) == (beyond == 1)
+  expect finds_preamble_dropout(preamble_of(samples)) == (beyond == 1)
 }

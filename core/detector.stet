@@ -33,7 +33,7 @@ pub type Detector {
   flatness: Flatness,
 
   // A dropout in the preamble spoils the pulse, so then every block is damaged.
-  has_dropout: Bool,
+  has_preamble_dropout: Bool,
 
   // The samples of the block that's waiting to come out, and the five bits before it.
   held: [Sample; block_bits] = [0; block_bits],
@@ -75,7 +75,7 @@ spec fn Detector.is_best_at(self, window: Window, number: Int) -> Bool {
 // Starts after a preamble.
 pub fn Detector.new(preamble: Preamble) -> Detector {
   proved require preamble.is_complete()
-  claim result.has_dropout == damage.has_dropout(preamble.training)
+  claim result.has_preamble_dropout == damage.has_preamble_dropout(preamble.training)
   claim result.frames == 0 and result.before == 0 and result.scale == preamble.training.scale()
   claim result.flatness.variance == preamble.training.variance()
   claim every error: Int {
@@ -90,7 +90,7 @@ pub fn Detector.new(preamble: Preamble) -> Detector {
     trellis: Trellis.new(scale.taps),
     max_error: damage.max_error(training, scale),
     flatness: Flatness.new(training.variance()),
-    has_dropout: damage.finds_dropout(preamble),
+    has_preamble_dropout: damage.finds_preamble_dropout(preamble),
   }
 }
 
@@ -98,22 +98,24 @@ pub fn Detector.add(edit self, frame: Frame, edit output: Output) {
   claim @frames == old @frames + 1 and @scale == old @scale and @max_error == old @max_error
   claim @trellis.samples() == (old self).trellis.samples() + @scale.apply(frame)
   claim @flatness.samples() == (old self).flatness.samples() + frame
-  claim @flatness.variance == old @flatness.variance and @has_dropout == old @has_dropout
+  claim @flatness.variance == old @flatness.variance
+    and @has_preamble_dropout == old @has_preamble_dropout
   claim output.bytes.size == old output.bytes.size + 8 * min(old @frames, 1)
   claim if old @frames == 0 { output == old output and @before == old @before }
 
   // After a dropout in the preamble, every position that comes out is doubtful.
-  claim if @has_dropout and old @frames > 0 {
+  claim if @has_preamble_dropout and old @frames > 0 {
     output.doubtful == old output.doubtful + range_list(64 * (old @frames - 1), 64 * old @frames)
   }
 
   // Every later frame lets out one block, as the best path has it, after the last as it went out.
   claim release.calls.size == min(old @frames, 1)
-  claim every release(window, taps, max_error, is_damaged, number, after) returned block {
+  claim every release(window, taps, max_error, is_flat_or_spoiled, number, after) returned block {
     number == old @frames - 1
       and taps == @scale.taps
       and max_error == @max_error
-      and is_damaged == (@has_dropout or damage.is_flat(@samples(), number, @flatness.variance))
+      and is_flat_or_spoiled
+        == (@has_preamble_dropout or damage.is_flat(@samples(), number, @flatness.variance))
       and @is_best_at(window, number)
       and window.before == old @before
       and @before == block.last_bits()
@@ -122,14 +124,14 @@ pub fn Detector.add(edit self, frame: Frame, edit output: Output) {
 
   samples = @scale.apply(frame)
   @trellis.advance(samples)
-  is_damaged = @flatness.add(frame) or @has_dropout
+  is_flat_or_spoiled = @flatness.add(frame) or @has_preamble_dropout
   if @frames > 0 {
     (block, after) = @trellis.trace_back()
     var window = Window { samples: [0; window_size], before: @before, block, after }
     window.samples[..block_bits].copy_from(@held)
     window.samples[block_bits..].copy_from(samples[..memory])
-    @before =
-      release(window, @scale.taps, @max_error, is_damaged, @frames - 1, edit output).last_bits()
+    @before = release(window, @scale.taps, @max_error, is_flat_or_spoiled, @frames - 1, edit output)
+      .last_bits()
   }
 
   @held = samples
@@ -157,13 +159,14 @@ pub fn Detector.flat_run(self) -> Size {
   @flatness.run
 }
 
-// Gives out a block, patched if it needs to be, and returns it as it went out. `is_damaged` says
-// that it's damaged however well it fits.
+// Gives out a block, patched if it needs to be, and returns it as it went out. A block is damaged
+// if it fits badly, which is measured here, or if it's flat, or spoiled by a dropout in the
+// preamble.
 fn release(
   window: Window,
   taps: [Tap; tap_count],
   max_error: i128,
-  is_damaged: Bool,
+  is_flat_or_spoiled: Bool,
   number: Size,
   edit output: Output,
 ) -> Block {
@@ -196,7 +199,7 @@ fn release(
   // count from the start of the strip, however far along it this block is.
   spec table = costs.score(taps, window)
   spec mask = repair.doubtful_bits(window.block, table, repair.choose_patch(window.block, table))
-  claim if is_damaged or Window { ..window, block: result }.error(taps) > max_error {
+  claim if is_flat_or_spoiled or Window { ..window, block: result }.error(taps) > max_error {
     output.doubtful == old output.doubtful + range_list(64 * number, 64 * number + 64)
   } else {
     output.doubtful == old output.doubtful + positions(mask, number, payload_bits)
@@ -211,7 +214,8 @@ fn release(
     output.patches.push(Patch { block: number, start: flip.start, pattern: flip.pattern() })
   }
 
-  if is_damaged or error > max_error {
+  is_damaged = is_flat_or_spoiled or error > max_error
+  if is_damaged {
     list_whole_block(number, edit output.doubtful)
   } else {
     list_positions(repair.doubtful_bits(window.block, scored, patch), number, edit output.doubtful)

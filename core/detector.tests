@@ -117,14 +117,14 @@ test "just the damaged blocks are wholly doubtful, and nothing else changes" (se
     ..detector,
     max_error: Int.max_value(),
     flatness: Flatness.new(0),
-    has_dropout: false,
+    has_preamble_dropout: false,
   }
 
   scale = detector.scale
   scaled = frames.flat_map(frame => copy scale.apply(frame)[..])
   noise_power = (detector.pulse.noise * scale.ratio()).powi(2)
   variance = plain.variance(samples[5..325]) * scale.ratio().powi(2)
-  has_dropout = plain.has_preamble_dropout(samples)
+  has_preamble_dropout = plain.has_preamble_dropout(samples)
 
   for index, frame in frames[layout.preamble_frames..] {
     earlier = expected.doubtful.size
@@ -137,7 +137,7 @@ test "just the damaged blocks are wholly doubtful, and nothing else changes" (se
     bits = bits_given_out(expected)[65 * block..] + after
     error = F64(plain.squared_error(scale.taps, scaled[325 + 65 * block..][..70], bits)) / 70.0
     fits_badly = error > 3.0 * noise_power and error > variance / 16.0
-    if has_dropout or plain.is_flat(samples, block) or fits_badly {
+    if has_preamble_dropout or plain.is_flat(samples, block) or fits_badly {
       expected.doubtful.truncate(earlier)
       for at in 0..64 { expected.doubtful.push(64 * block + at) }
     }

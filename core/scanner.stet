@@ -85,14 +85,15 @@ fn OpenStrip.has_gone_blank(self) -> Bool {
 spec fn OpenStrip.is_blank(self) -> Bool { @detector.ends_flat(16) and not @cleanness.is_clean }
 
 // Scans one capture, a piece at a time. It's made of fixed arrays, and holds nothing on the heap.
-pub unique type Scanner { state: State }
+pub unique type Scanner { state: ScannerState }
   claim @state.is_sound()
   // The open strip has given out just the blocks whose parity bit is 400 samples back, or more.
   claim if @state.place() is :inside(start, blocks) {
     blocks == max(@state.taken - 400 - start - 325, 0) / 65
   }
 
-type State {
+// All that a scanner holds. It's a type of its own so that a proof can copy it.
+type ScannerState {
   recent: Recent,
   search: Search,
 
@@ -102,15 +103,15 @@ type State {
 }
 
 // Reading has dealt with the samples before this one.
-fn State.position(self) -> Int { @taken - lag }
+fn ScannerState.position(self) -> Int { @taken - lag }
 
-spec fn State.is_sound(self) -> Bool {
+spec fn ScannerState.is_sound(self) -> Bool {
   @search.seen == @taken and @recent.capture().size == @taken and @is_reading_well()
 }
 
 // The open strip's detector has had the frames of its own samples so far, and nothing else. No
 // strip stays open once it has gone blank, or met another's preamble.
-spec fn State.is_reading_well(self) -> Bool {
+spec fn ScannerState.is_reading_well(self) -> Bool {
   @search.has_followed(@recent.capture())
     and if @strip is some(strip) {
       strip.start < @position()
@@ -126,7 +127,7 @@ spec fn State.is_reading_well(self) -> Bool {
 pub fn Scanner.new() -> Scanner {
   claim result.state.place() == :between and result.state.recent.capture().is_empty()
 
-  Scanner { state: State { recent: Recent.new(), search: Search.new() } }
+  Scanner { state: ScannerState { recent: Recent.new(), search: Search.new() } }
 }
 
 // Takes the capture's next samples, and adds what's now due to `events`.
@@ -179,7 +180,7 @@ pub fn Scanner.finish(take self, edit events: List<Event>) {
   state.end_strip(:capture_end, edit events)
 }
 
-fn State.add(edit self, sample: i16, edit events: List<Event>) {
+fn ScannerState.add(edit self, sample: i16, edit events: List<Event>) {
   proved require @is_sound()
   claim @is_sound() and @recent.capture() == (old @recent).capture() + [sample]
   claim leads((old self).place(), old events, events, @place())
@@ -191,7 +192,7 @@ fn State.add(edit self, sample: i16, edit events: List<Event>) {
 }
 
 // Moves reading on by one sample, now that `recent` has one more.
-fn State.read(edit self, edit events: List<Event>) {
+fn ScannerState.read(edit self, edit events: List<Event>) {
   proved require @is_reading_well() and @recent.capture().size == @taken + 1
   claim @is_reading_well() and @taken == old @taken + 1
   claim identical((@recent, @search), (old @recent, old @search))
@@ -200,7 +201,7 @@ fn State.read(edit self, edit events: List<Event>) {
 
   // Fewer than 16 flat blocks in a row never cut a strip short. Only the next strip can then, by
   // its start or by the end of its preamble.
-  claim before State.end_strip(state, cause, _) {
+  claim before ScannerState.end_strip(state, cause, _) {
     if state.strip is some(strip) and cause != :postamble {
       strip.is_blank()
         or strip.detector.landmark_for_scanner() == :preamble_end
@@ -215,7 +216,7 @@ fn State.read(edit self, edit events: List<Event>) {
 }
 
 // If reading has just passed a frame of the open strip, reads it, which may end the strip.
-fn State.read_frame_if_due(edit self, edit events: List<Event>) {
+fn ScannerState.read_frame_if_due(edit self, edit events: List<Event>) {
   proved require @recent.capture().size == @taken
 
   // Even the frame that ends a strip is the one that reading has just passed.
@@ -234,7 +235,7 @@ fn State.read_frame_if_due(edit self, edit events: List<Event>) {
 
 // If reading is `overlap` samples into the search's winner, starts that strip in place of any
 // other. By then the search has tried all of the winner's rivals, and hasn't yet resumed.
-fn State.start_strip_if_due(edit self, edit events: List<Event>) {
+fn ScannerState.start_strip_if_due(edit self, edit events: List<Event>) {
   proved require @search.has_followed(@recent.capture())
 
   // A strip learns from the 325 samples at its own start, and a reader would accept them.
@@ -253,7 +254,7 @@ fn State.start_strip_if_due(edit self, edit events: List<Event>) {
 }
 
 // Ends the open strip where reading has got to, if there is one.
-fn State.end_strip(edit self, cause: EndCause, edit events: List<Event>) {
+fn ScannerState.end_strip(edit self, cause: EndCause, edit events: List<Event>) {
   if @strip is not none {
     events.push(:end(End { at: @position(), is_whole: cause == :postamble }))
   }

@@ -29,8 +29,9 @@ type SpacedSample = i32
 
 type SpacedFrame = [SpacedSample; block_bits]
 
-const max_error = spacing * (max_level + max_sample)
-const max_cost = max_error * max_error
+// The furthest that a sample can be from a level, and so the most that one step adds to a score.
+const max_miss = spacing * (max_level + max_sample)
+const max_cost = max_miss * max_miss
 
 // Any state is one hop from the best, so no score is further behind than this.
 const max_lag = memory * max_cost + 2 * states

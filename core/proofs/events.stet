@@ -26,7 +26,7 @@ spec fn Place.after_all(self, events: [Event]) -> Place {
 }
 
 // A scanner is never confused, so no events that lead to its place have been out of order.
-spec fn State.place(self) -> Place {
+spec fn ScannerState.place(self) -> Place {
   if @strip is some(strip) {
     :inside(strip.start, max(strip.detector.frames - 1, 0))
   } else {

@@ -32,7 +32,7 @@ internal fn splitting_changes_nothing(
 }
 
 // All that there is to a scanner, and what it has reported.
-data Progress { state: State, events: List<Event> }
+data Progress { state: ScannerState, events: List<Event> }
 
 fn Scanner.progress(self, events: List<Event>) -> Progress { Progress { state: @state, events } }
 
