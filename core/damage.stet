@@ -149,10 +149,12 @@ pub fn finds_preamble_dropout(preamble: Preamble) -> Bool {
 // Whether any `size` samples in a row vary little enough to be flat, for a preamble's variance.
 inline fn has_flat_stretch(samples: [i16], size: Int, variance: Int) -> Bool {
   require size == stretch_size or size == dropout_size, size <= samples.size <= training_size
-  claim if size == stretch_size { result == has_flat_start(samples, 0, samples.size, variance) }
+  claim result == any start in 0..samples.size - size + 1 {
+    8 * 320 * 320 * spread(samples, start, size) < size * size * variance
+  }
 
   // Both sizes divide the preamble's, so nothing is rounded.
-  flat_divisor * (training_size / size).pow(2) * least_spread(samples, size) < variance
+  flat_divisor * (training_size / size).pow(2) * i128(least_spread(samples, size)) < variance
 }
 
 // The least variance of any `size` samples in a row, multiplied by the square of `size`.

@@ -117,6 +117,8 @@ pub simd fn Training.slide(edit self, samples: [i16]) {
   for n in 0..training_size {
     invariant last == correlation(samples[1..n + 1], memory)
 
+    // Without this step, the proof takes a long search.
+    proof signs_are_the_preambles(n)
     last += i32(samples[n + 1]) * i32(preamble_signs[n])
   }
 

@@ -31,6 +31,11 @@ proof fn sums_are_bounded(samples: [i16]) {
   if samples.size > 0 { sums_are_bounded(samples[..samples.size - 1]) }
 }
 
+proof fn signs_are_the_preambles(at: Int) {
+  require 0 <= at < preamble_bits
+  claim preamble_signs[at] == signed(1, at)
+}
+
 proof fn correlations_slide(samples: [i16]) {
   require samples.size == training_size + 1
 
