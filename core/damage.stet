@@ -7,7 +7,7 @@ import ./costs { window_size }
 import ./layout { block_bits }
 import ./preamble { Preamble }
 import ./pulse { Frame, Scale, Training, training_size }
-import ./sums { squares_of, sums_slide, total_of }
+import ./sums { squares_of, sums_are_bounded, sums_slide, total_of }
 
 // A block fits badly if its mean squared error is more than this many times the preamble's noise
 // power, and also more than this part of its variance. Without the second limit, any error would be
@@ -153,8 +153,10 @@ inline fn has_flat_stretch(samples: [i16], size: Int, variance: Int) -> Bool {
     8 * 320 * 320 * spread(samples, start, size) < size * size * variance
   }
 
+  proof spreads_are_bounded(samples, size)
+
   // Both sizes divide the preamble's, so nothing is rounded.
-  flat_divisor * (training_size / size).pow(2) * i128(least_spread(samples, size)) < variance
+  flat_divisor * (training_size / size).pow(2) * least_spread(samples, size) < variance
 }
 
 // The least variance of any `size` samples in a row, multiplied by the square of `size`.

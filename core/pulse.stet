@@ -4,7 +4,7 @@ part proofs/rounding, proofs/sliding
 
 import ./layout { block_bits, memory, preamble_bits, preamble_frames }
 import ./model
-import ./sums { squares_of, sums_slide, total_of }
+import ./sums { squares_of, sums_are_bounded, sums_slide, total_of }
 
 pub const tap_count = memory + 1
 

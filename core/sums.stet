@@ -4,6 +4,14 @@
 pub spec fn total_of(samples: [i16]) -> Int { samples.sum(sample => Int(sample)) }
 pub spec fn squares_of(samples: [i16]) -> Int { samples.sum(sample => Int(sample) * sample) }
 
+pub proof fn sums_are_bounded(samples: [i16]) {
+  claim total_of(samples).abs() <= samples.size * (1 << 15)
+  claim 0 <= squares_of(samples) <= samples.size * (1 << 30)
+  decreases samples.size
+
+  if samples.size > 0 { sums_are_bounded(samples[..samples.size - 1]) }
+}
+
 // Moving a stretch one sample on only takes the sample that leaves, and the one that enters.
 pub proof fn sums_slide(samples: [i16], start: Int, size: Int) {
   require size > 0, 0 <= start < samples.size - size

@@ -23,14 +23,6 @@ spec fn are_sums_of(samples: [i16], total: Int, squares: Int, sums: [Sum; tap_co
     and every k in 0..tap_count { sums[k] == correlation(samples, k) }
 }
 
-proof fn sums_are_bounded(samples: [i16]) {
-  claim total_of(samples).abs() <= samples.size * max_raw
-  claim 0 <= squares_of(samples) <= samples.size * max_raw * max_raw
-  decreases samples.size
-
-  if samples.size > 0 { sums_are_bounded(samples[..samples.size - 1]) }
-}
-
 proof fn signs_are_the_preambles(at: Int) {
   require 0 <= at < preamble_bits
   claim preamble_signs[at] == signed(1, at)

@@ -20,6 +20,16 @@ proof fn equal_samples_add_up(samples: [i16], value: Int) {
   if samples.size > 0 { equal_samples_add_up(samples[..samples.size - 1], value) }
 }
 
+// So a few hundred times a spread can't overflow.
+proof fn spreads_are_bounded(samples: [i16], size: Int) {
+  require size == stretch_size or size == dropout_size
+  claim every start in 0..samples.size - size + 1 {
+    spread(samples, start, size).abs() <= 1 << 42
+  } by {
+    sums_are_bounded(samples[start..start + size])
+  }
+}
+
 // A piece of the samples has the same flat stretches as they do there.
 proof fn stretches_are_shared(all: [i16], at: Int, piece: [i16], first: Int, variance: Int) {
   require 0 <= at <= all.size - piece.size, piece == all[at..at + piece.size]
