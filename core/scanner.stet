@@ -191,8 +191,9 @@ fn ScannerState.add(edit self, sample: i16, edit events: List<Event>) {
   @read(edit events)
 }
 
-// Moves reading on by one sample, now that `recent` has one more.
-fn ScannerState.read(edit self, edit events: List<Event>) {
+// Moves reading on by one sample, now that `recent` has one more. It's inline since nothing is
+// due at most samples, and a call would cost more than finding that out.
+inline fn ScannerState.read(edit self, edit events: List<Event>) {
   proved require @is_reading_well() and @recent.capture().size == @taken + 1
   claim @is_reading_well() and @taken == old @taken + 1
   claim identical((@recent, @search), (old @recent, old @search))
