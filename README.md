@@ -1,13 +1,25 @@
 # smear
-Recovers tightly packed bits from a magnetic strip, where each bit's signal bleeds into the samples
-of its neighbors. A reader learns the pulse from a preamble, finds the likeliest bits by the Viterbi
-algorithm, and patches a block whose parity fails with the most plausible short error pattern. Bytes
-and doubtful positions stream out with a fixed delay, in fixed memory. A scanner finds and reads every
-strip in a raw capture.
+This package stores bytes on a magnetic strip, and gets them back from what a read head measures. When
+bits are packed tightly, each one bleeds into its neighbors, so no single measurement says what was
+written. The package works out the likeliest bytes anyway, mends small mistakes, and tells you which bits
+may still be wrong. It streams, with a fixed delay and in fixed memory, and it comes with a simulated
+head, so you can try it without hardware.
 
-## Using it
-Add the package with `stet add DIR local/smear`, where DIR is this folder.
+The head's measurements are called *samples*, and there's one for each bit. You can read them in two ways.
+- Use a **reader** if your samples are exactly one strip, from its first sample to its last. It's faster,
+  and it forgives more damage at the strip's end.
+- Use a **scanner** if you have a raw *capture*, which may start early, run on, or hold several strips. It
+  finds each strip and reads it.
 
+A strip starts with known bits, called the *preamble*, from which the package learns the *pulse*: how one
+bit spreads over the samples. Your bytes follow in *blocks* of eight, and more known bits, called the
+*postamble*, mark the end. The Viterbi algorithm finds the bits that best explain the samples. Each block
+has a parity bit, and a block whose parity fails is *patched* with the most plausible short error pattern.
+
+To use the package, run `stet add DIR local/smear` in your project, where DIR is this folder. Then put
+either example below in src/main.stet, and run it with `stet run src/main.stet`.
+
+## Reading a strip
 ```stet
 import local/smear { Output, Reader }
 import local/smear/simulation { Channel }
@@ -27,14 +39,20 @@ fn main() {
 }
 ```
 
+No bit is doubtful at this level of noise, so it prints just the message:
+
+```text
+Smeared, but not forgotten here.
+```
+
 | Call | What it does |
 |-|-|
 | `encode(bytes)` | Returns a strip's bits. It pads the bytes with zeros to a multiple of 8, and they read back that way. |
-| `Writer.start`, `write`, `finish` | The same, a piece at a time |
-| `decode(samples)` | Reads a whole strip, and returns its `Output` |
+| `Writer.start`, `write`, `finish` | Writes the same bits, a piece at a time. |
+| `decode(samples)` | Reads a whole strip, and returns its `Output`. |
 | `reader.push(samples, edit output)` | Takes any number of `i16` samples, and adds the blocks that are due to `output`. It fails with `:no_preamble` if the strip doesn't start with one. |
 | `reader.finish()` | Fails with `:cut_short` unless the samples stopped at the end of the postamble. What was given out stays in `output`, while `decode` returns nothing. |
-| `reader.pulse()` | Returns the taps, offset and noise that were learned |
+| `reader.pulse()` | Returns the taps, offset and noise that were learned. |
 
 An `Output` has `bytes`, `doubtful` and `patches`. Doubtful position `p` is bit `p % 8` of the strip's
 byte `p / 8`. It's a bit that was patched, that a listed pattern almost as plausible would flip, or
@@ -50,9 +68,6 @@ badly and not refused, which shows in the `noise` of `reader.pulse()`.
 demo/main.stet shows a learned pulse and a patch. Build it with `stet build demo/main.stet -o tmp/demo`.
 
 ## Scanning a capture
-A reader takes exactly one strip. A raw capture may start early, run on and hold several, so give it to
-a scanner.
-
 ```stet
 import local/smear { Event, Scanner }
 import local/smear/simulation { Channel }
@@ -87,11 +102,24 @@ fn main() {
 }
 ```
 
+It prints what's left of the first strip, a block at a time, and then all of the second:
+
+```text
+A strip starts at sample 1000.
+An older (0 doubts)
+ strip,  (0 doubts)
+which lo (0 doubts)
+It's cut short.
+A strip starts at sample 1600.
+Smeared! (0 doubts)
+It's whole.
+```
+
 | Call | What it does |
 |-|-|
 | `scan(capture)` | Returns a whole capture's strips, including those that are cut short. Each `Strip` has its `start`, `end`, `is_whole`, `pulse` and `output`. |
 | `scanner.push(samples, edit events)` | Takes any number of samples, and adds the events that are due. It never fails. |
-| `scanner.finish(edit events)` | Adds the rest, and uses the scanner up |
+| `scanner.finish(edit events)` | Adds the rest, and uses the scanner up. |
 
 Each strip is reported as a `:start` with its learned `pulse`, a `:block` for each block, and an `:end`.
 So a block belongs to the latest start, and the list can be cleared at any time. A block is an `Output`
@@ -99,6 +127,7 @@ of eight bytes, whose positions and patch count from its strip's first block. St
 capture's samples from 0, and an end is one past the strip's last sample. A strip's bytes, doubts and
 patches are what a new reader gives for the samples from its start to its end.
 
+### Where a scanned strip starts and ends
 - **Start.** A start is acceptable if a reader would accept the 325 samples from there on. Among the
   first acceptable start and the five after it, the winner is the acceptable one whose own pulse and
   offset leave the least squared error on the 315 samples that all six learn from: the first one's
