@@ -42,6 +42,4 @@ These are the rules that neither SPEC.md nor README.md gives.
 - Flatness goes by the samples as they were given, and fit by the scaled and clipped ones. The
   preamble's variance and noise power are scaled to match, with no rounding.
 - A scanner judges a strip's end by the bits that best explain the strip so far, before any patch.
-- A reader only looks for the postamble in `finish`. If samples follow it, `push` reads it and them as
-  more blocks. So it accepts two strips back to back as one, and the second one's bytes are wrong.
 - Scanning takes at most ten times as long as reading as many samples, whatever they hold.

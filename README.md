@@ -184,41 +184,65 @@ from.
   the pulse, so every block of the strip is damaged. It makes none of them flat.
 
 ## Limits
+The first three groups apply to both a reader and a scanner. The channels that they name are those in
+the table under "How well it reads".
+
+### Wrong bits that may not be flagged
 - Samples can't always show damage. A short dropout or a lost sample can still go unflagged: at 20 dB,
   dropouts of 10 or 20 samples left about 60% of their wrong bits unflagged, and those of 32 left none.
   Below about 9 dB, a dropout that still has the head's noise is often too loud to be flat. A spike is
   clipped before its error is measured, so a single one may not make its block fit badly.
-- A flat block may well be right. Some sound blocks are flat by chance, such as one in 7,000 on the
-  Gaussian channel below.
+- Rarely, a long dropout that starts with a block leaves an unflagged mistake outside the damaged blocks.
+  It did 5 times in 3,000 on the Gaussian channel at 20 dB.
 - A shorter dropout in a preamble can go unflagged. On the Gaussian channel at 20 dB, one of 50 samples
   left wrong bits that weren't doubtful in 3% of strips of 400 bytes. A long one can go unflagged too, if
   it still has the head's noise: one in five did at 10 dB, and most at 8 dB.
-- A strip that's flagged for its preamble may well be right. On the Lorentzian channel at 20 dB, over 99%
-  were, after a dropout of 100 samples.
-- The strip doesn't record its length, and only the postamble marks its end. So a strip whose postamble
-  is destroyed counts as cut short, and a cut just after data that's written like it looks whole.
-- In very loud noise, `finish` refuses some whole strips. On the Gaussian channel below, it refused one in
-  250 at 5 dB, and one in seven at 3 dB. A wider blur fares worse: at width 2, it was one in ten at 5 dB.
-- There's no run-length code. Data that copies the scrambler's key for hundreds of bits is written as
-  one long run. With noise, a head that only sees changes can read much of that run inverted, even at
-  20 dB. With a weak head, just rounding its samples to whole numbers can be noise enough. Such a run is
-  flagged as flat, unless the noise is too loud for that.
 - A mistake that no listed pattern describes may not be flagged.
 - Patterns don't cross from one block to the next, either to patch or to doubt. A mistake that does
   cross is often patched in the wrong place. On three of the channels below, the seven bits around each
   boundary held 24% to 37% of the unflagged mistakes.
-- The reader doesn't search for the preamble, follow drift or recover from a lost sample. Starting two
-  samples off is accepted, and can misread 5% of the bits. If a sample is lost, all that follows is
-  wrong, and most of it isn't doubtful. `finish` then fails, unless the number lost is a multiple of
-  65.
+- Nothing follows drift, or recovers from a lost sample. All that comes after a lost sample is wrong, and
+  most of it isn't doubtful. The strip then counts as cut short, unless the number lost is a multiple
+  of 65.
+- A strip that's partly recorded over, exactly in step, can read as whole. It then has the newer strip's
+  first blocks and the older one's last, and may have no doubt or patch. Only your own checksum shows it.
+
+### Right bits that may be flagged
+- A flat block may well be right. Some sound blocks are flat by chance, such as one in 7,000 on the
+  Gaussian channel below.
+- A strip that's flagged for its preamble may well be right. On the Lorentzian channel at 20 dB, over 99%
+  were, after a dropout of 100 samples.
+
+### What the strip's format leaves out
+- The strip doesn't record its length, and only the postamble marks its end. So a strip whose postamble
+  is destroyed counts as cut short, and a cut just after data that's written like it looks whole.
+- There's no run-length code. Data that copies the scrambler's key for hundreds of bits is written as
+  one long run. With noise, a head that only sees changes can read much of that run inverted, even at
+  20 dB. With a weak head, just rounding its samples to whole numbers can be noise enough. Such a run is
+  flagged as flat, unless the noise is too loud for that.
+
+### A reader
+- A reader doesn't search for the preamble. Starting two samples off is accepted, and can misread 5% of
+  the bits.
+- A reader takes two strips back to back for one, and the second one's bytes are wrong. It only looks for
+  the postamble in `finish`, so if samples follow the postamble, `push` reads it and them as more blocks.
+- In very loud noise, `finish` refuses some whole strips. On the Gaussian channel below, it refused one in
+  250 at 5 dB, and one in seven at 3 dB. A wider blur fares worse: at width 2, it was one in ten at 5 dB.
+
+### A scanner
+- With a narrow pulse, a scanned start and its end may be a few samples off. So leave five samples of
+  run-out after a strip, or it may be cut short and lose its last block.
 - Data that's written to imitate a preamble, its last 65 bits or a postamble can fool a scanner, even on
   a clean strip.
 - A scanner misses a strip with a ruined preamble. One with a ruined postamble, or a lost sample, runs
   on until it's cut short. Noise alone can ruin a postamble. It did for about 2% of strips at 12 dB and
   15% at 10 dB on the Gaussian channel below, and for 2% at 8 dB on the Lorentzian of density 2.5.
+- One spike can ruin a postamble for a scanner, though a reader would finish on the same samples.
 - A scanner can still join two strips into one whole strip, if the first's postamble is ruined and the
   second's preamble is ruined to its end. The gap between them has to be a multiple of 65 samples, as it
   is when they're back to back. The second's bytes are then wrong, and may not be doubtful.
+
+### A scanner on blank tape
 - A scanner loses what follows a dropout of about a thousand samples or more, even if the strip's signal
   comes back. A reader that's given the samples from the strip's start can still read it. The same goes
   for data that's written as long runs for 16 blocks, unless the strip is clean.
@@ -226,7 +250,6 @@ from.
   below, that begins at about 8 dB, and at 6 dB most strips were still open after 200,000 samples.
 - Blank tape with no noise at all can continue a clean strip exactly, as silence does after a preamble
   through a head that only sees changes. It can't be told from data, so that strip runs on too.
-- With a narrow pulse, a scanned start and its end may be a few samples off, so leave some run-out.
 
 ## How well it reads
 These counts are from bench/main.stet, for strips of 32 million bits.
