@@ -39,7 +39,7 @@ fn main() {
 }
 ```
 
-No bit is doubtful at this level of noise, so it prints just the message:
+No bit comes out doubtful here, so it prints just the message:
 
 ```text
 Smeared, but not forgotten here.
@@ -57,8 +57,8 @@ Smeared, but not forgotten here.
 An `Output` has `bytes`, `doubtful` and `patches`. Doubtful position `p` is bit `p % 8` of the strip's
 byte `p / 8`. It's a bit that was patched, that a listed pattern almost as plausible would flip, or
 that's in a damaged block, which makes it a good erasure hint for an outer code. It isn't a check that
-the rest are right. A short dropout, or a lost sample, can spoil a block and leave no doubtful bit, so
-keep a checksum in your data.
+the rest are right. A short *dropout*, where the signal is lost for a while, can spoil a block and leave
+no doubtful bit. So can a lost sample, so keep a checksum in your data.
 
 Give the reader one sample for each bit, starting with the first that the preamble reaches. Any gain,
 offset and polarity will do, but saturation and rounding count as noise. The pulse can span six
@@ -194,7 +194,7 @@ the table under "How well it reads".
   clipped before its error is measured, so a single one may not make its block fit badly.
 - Rarely, a long dropout that starts with a block leaves an unflagged mistake outside the damaged blocks.
   It did 5 times in 3,000 on the Gaussian channel at 20 dB.
-- A shorter dropout in a preamble can go unflagged. On the Gaussian channel at 20 dB, one of 50 samples
+- A short dropout in a preamble can go unflagged. On the Gaussian channel at 20 dB, one of 50 samples
   left wrong bits that weren't doubtful in 3% of strips of 400 bytes. A long one can go unflagged too, if
   it still has the head's noise: one in five did at 10 dB, and most at 8 dB.
 - A mistake that no listed pattern describes may not be flagged.
@@ -277,87 +277,129 @@ million for strips, and about 70 million between them. A clean strip takes about
 since each of its samples is checked. A capture of 4.5 billion samples and over a million strips stayed
 under 1 MB too.
 
-## What's proved
+## What's proved, and what's only tested
+A rule that's proved holds for every input. One that's only tested has held for the inputs that were
+tried, often against a *plain version*, which is a slow and obvious one that's written apart from the real
+code. Each topic below lists both kinds, and any rule that isn't listed as proved is at most tested.
+
 Samples and the pulse are scaled to a fixed range before they're read. Squared error, which
 core/model.stet defines, is measured after that.
 
-**Overflow**
+### Overflow and memory
+**Proved**
 - Path scores never overflow, however long the strip runs and whatever the samples are.
 - No index or sum in the writer, the reader or the scanner goes out of range, until a count of samples
-  or blocks reaches 2^56. That the learned pulse can be scaled to fit is checked on each strip.
+  or blocks reaches 2^56.
 
-**Blocks.** These rules are proved of the detector, which is the part that turns samples into blocks for
-both a reader and a scanner. It's only tested that a reader gives it the right samples, and that its
-bytes, doubts and patches reach you unchanged.
+**Checked on each strip, and not proved**
+- The learned pulse can be scaled to fit the fixed range.
+
+**Only tested**
+- A reader's and a scanner's memory is fixed, since their types hold nothing on the heap.
+
+### Writing a strip
+**Only tested**
+- A strip's bits are the same as those of an archived one, which still reads back.
+- The scrambler's keys stay the same, out to the last block that a strip can have.
+
+### Learning the pulse
+**Proved**
+- Scaling rounds each sample to the nearest, or clips it. It never makes a sample that the pulse
+  predicts exactly fit the wrong bits better than the right ones.
+
+**Only tested**
+- The learned pulse is exact for a clean preamble, and close for a noisy one.
+- A preamble is refused if its pulse explains exactly half of the variance, and accepted just above that.
+- The preamble's variance and noise are measured correctly.
+- The scale is about as large as fits. The proofs would also hold for one too coarse to be useful.
+
+### Reading and patching blocks
+The proofs here and under "Doubts and damage" are about the *detector*, which is the part that turns
+samples into blocks for both a reader and a scanner.
+
+**Proved**
 - Before any patch, a block's bits come from a reading with the least squared error, over all the
   samples from the preamble's end until the block comes out. That holds for any pulse, however far
   along the strip. Later samples may favor another reading, but the block has gone by then.
 - A block that's read with good parity goes out unchanged, with no patch.
 - Any other block gets one patch, which restores its parity. Of the listed patterns inside the block
-  that would do so, none leaves less squared error in the 70 samples that the block reaches. The last
-  five bits of the block before also reach those samples, and picking them out is only tested.
-- Scaling rounds each sample to the nearest, or clips it. It never makes a sample that the pulse
-  predicts exactly fit the wrong bits better than the right ones. That a whole clean strip reads back
-  is only tested.
+  that would do so, none leaves less squared error in the 70 samples that the block reaches.
+
+**Only tested**
+- A reader gives its detector the right samples, and the detector's bytes, doubts and patches reach you
+  unchanged.
+- A whole clean strip reads back, through any pulse of whole numbers.
+- A reader recovers after a stretch of garbage.
+- A block has good parity just when it has an even number of ones. The proofs take that test as given.
+- The last five bits of the block before, which also reach a block's 70 samples, are picked out correctly.
+- The patch that wins a tie is the one that a plain version picks, which tries every pattern.
+
+### Doubts and damage
+**Proved,** for the preamble's variance and noise as they were measured
 - In a block that's flat or fits badly, all 64 positions are doubtful. They come out with its bytes,
-  each once and in order. Both rules depend on the preamble's variance and noise, and measuring those
-  is only tested.
+  each once and in order.
 - After a dropout in the preamble, every position of every block is doubtful. The dropout is looked for in
-  just the samples that the pulse is learned from. This rule depends on the preamble's variance too.
+  just the samples that the pulse is learned from.
 - If 32 samples in a row after the preamble are all the same, each block that they touch is flat,
   provided that the preamble's variance is above zero.
-- In any other block, the doubtful positions are those of the bits that were chosen as doubtful, in
-  order. Choosing those bits is only tested.
+- In a block that isn't damaged, the doubtful positions are those of the bits that were chosen as
+  doubtful, in order.
 - Finding a block damaged changes none of its bytes, nor its patch.
 
-**A reader.** Which preambles it accepts is only tested. So is all that `finish` says beyond the first
-rule here, including that it accepts a whole strip and reports a cut between two blocks.
-- `finish` fails partway through a block, and whenever the last 60 samples that the detector was given are
-  all the same. That holds at any level, however noisy or damaged the preamble was.
+**Only tested**
+- The bits that are chosen as doubtful match a plain version that tries every pattern.
+- On strips with random damage, the wholly doubtful blocks are those that a plain version of the three
+  rules picks. It measures the preamble's variance for itself.
+
+### Pushing to a reader, and finishing it
+**Proved**
 - Every block comes out after exactly the delay.
+- Splitting the samples among calls never changes the output, or whether the strip is refused.
 - A strip can only be refused at its preamble's last sample, so later damage never makes `push` fail. A
   refused strip gives out nothing.
-- Splitting the samples among calls never changes the output, or whether the strip is refused.
+- `finish` fails partway through a block, and whenever the last 60 samples that the detector was given are
+  all the same. That holds at any level, however noisy or damaged the preamble was.
 
-**A scanner.** These rules are proved of its events. It's only tested that it finds every strip, that it
-picks the right start and end, that `is_whole` is right, and that `scan` gathers the events correctly.
+**Only tested**
+- A reader accepts the preambles that it should, and refuses the others.
+- `finish` accepts a whole strip, and keeps the rest of its rule under "The strip".
+- `finish` reports a strip that's cut between two blocks, or that runs on into blank tape or noise, even
+  after damage to its preamble. It goes by what the last samples look like, so it can miss such a cut.
+  From 3 to 20 dB, it missed at most 4 in a million, or 23 with a dropout in the preamble and a Gaussian
+  blur of width 2.
+
+### A scanner's events
+**Proved**
 - Every strip that starts ends exactly once, before the next one starts and by the time the scanner is
   finished. No block comes outside a strip, and no strip runs past the capture's end.
 - Until the scanner is finished, each block comes out exactly 400 samples after its parity bit, and each
   end 335 samples after its strip's last. A strip has as many blocks as a reader gives for its samples.
-- A strip only starts where a reader would accept a preamble. Its detector learns from that preamble,
-  and is given the strip's own samples, in order. That its blocks and pulse are then the same as a
-  reader's is only tested.
-- A strip never stays open after 16 flat blocks in a row, unless it's still clean. That's proved if its
-  preamble has any noise, and only tested if its first flaw comes later.
-- A strip never stays open after 65 samples that its detector takes for the end of a preamble. Which
-  samples it takes for that is only tested.
-- Fewer than 16 flat blocks in a row are never taken for blank tape.
-- A strip that's still clean is never taken for blank tape. That's proved if the first tap of its
-  learned pulse isn't zero. That the scanner picks a start where it isn't is only tested.
-- Splitting a capture among calls never changes the events. Clearing them in between is only tested.
+- A strip's detector learns from that strip's preamble, and is given its own samples, in order.
+- Splitting a capture among calls never changes the events.
 
-## What's only tested
-- A strip's bits are the same as those of an archived one, which still reads back. The scrambler's keys
-  are pinned out to the last block that a strip can have.
-- The learned pulse is exact for a clean preamble, and close for a noisy one. A preamble is refused at
-  exactly half of the variance, and accepted just above it.
-- Doubtful bits, and which patch wins a tie, match a plain version that tries every pattern.
-- On strips with random damage, the wholly doubtful blocks are those that a plain version of the three
-  rules picks. It measures the preamble's variance for itself.
-- Clean strips read back through any pulse of whole numbers, and the reader recovers after a stretch
-  of garbage.
-- `finish` reports a strip that's cut short, or that runs on into blank tape or noise, even after damage
-  to its preamble. It goes by what the last samples look like, so it can miss a cut between two blocks.
-  From 3 to 20 dB, it missed at most 4 in a million, or 23 with a dropout in the preamble and a Gaussian
-  blur of width 2.
-- A block passes if it has an even number of ones. The proofs take that test of parity as given.
-- The scale is about as large as fits. The proofs would also hold for one too coarse to be useful.
-- A scan's starts, ends, pulses, bytes, doubts and patches match those of a plain version, which tries a
-  new reader at every start. Its captures hold strips that are faint, damaged or recorded over, strips
-  with long dropouts or flat data, and pairs with a dropout where they meet.
-- One full-scale spike at any sample of the preamble doesn't move the start of a clean strip, through a
-  head with six strong taps.
+**Only tested**
+- A scanned strip's pulse, bytes, doubts and patches are the same as a reader's.
+- Clearing the events between calls changes none of those that follow.
+- `scan` gathers the events correctly.
+
+### Where a scanner's strips start and end
+**Proved**
+- A strip only starts where a reader would accept a preamble.
+- A strip never stays open after 65 samples that its detector takes for the end of a preamble.
+- A strip whose preamble has any noise never stays open after 16 flat blocks in a row.
+- Fewer than 16 flat blocks in a row are never taken for blank tape.
+- A strip that's still clean is never taken for blank tape, if the first tap of its learned pulse isn't
+  zero.
+
+**Only tested**
+- A scanner finds every strip, picks the right start and end, and gets `is_whole` right. Its strips match
+  those of a plain version, which tries a new reader at every start. The captures hold strips that are
+  faint, damaged or recorded over, strips with long dropouts or flat data, and pairs with a dropout where
+  they meet.
 - A scan finds a clean strip through any pulse of whole numbers, given five samples of run-out, even
   if its data is flat for 20 blocks.
-- A reader's and a scanner's memory is fixed, since their types hold nothing on the heap.
+- One full-scale spike at any sample of the preamble doesn't move the start of a clean strip, through a
+  head with six strong taps.
+- A detector takes just the right samples for the end of a preamble.
+- A strip that stops being clean after its preamble never then stays open after 16 flat blocks in a row.
+- A scanner starts a clean strip where the first tap of its learned pulse isn't zero.
