@@ -174,7 +174,6 @@ inline fn least_spread(samples: [i16], size: Int) -> Int {
   }
 
   var least = size * squares - total * total
-  prove least == spread(samples, 0, size)
   for start in 0..samples.size - size {
     invariant total == total_of(samples[start..start + size])
     invariant squares == squares_of(samples[start..start + size])

@@ -37,6 +37,7 @@ proof fn correlations_slide(samples: [i16]) {
   claim every k in 0..memory {
     correlation(samples[1..], k) == correlation(before, k + 1) + leaving - entering
   } by {
+    // This is why a slide can take each tap's sum from the next one.
     taps_trade_places(samples, k)
   }
 }
